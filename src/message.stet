@@ -1,0 +1,57 @@
+// What the person has said so far and which page they see, with the history that undo needs.
+import ./board { Move, PageId, View }
+import ./words { Change }
+
+// How to take back one button. It holds only the bytes that the button removed, since a copy of
+// all the words for each button would make a long session's memory quadratic.
+type Reversal { kept: Size, removed: List<u8>, was_open: Bool, view: View }
+
+pub type Message {
+  pub readonly words: List<u8> = [],
+  pub readonly is_open: Bool = false,
+  pub readonly view: View,
+  history: List<Reversal> = [],
+}
+  claim fits(@history, @words.size)
+
+// Whether each reversal, from the latest back, has as many bytes as it means to keep.
+spec fn fits(history: [Reversal], size: Int) -> Bool {
+  latest = history.last() else return true
+  latest.kept <= size and fits(history[..history.size - 1], latest.kept + latest.removed.size)
+}
+
+pub fn Message.new(start: PageId) -> Message { Message { view: View { page: start } } }
+
+pub fn Message.act(edit self, change: Change, move: Move) {
+  splice = change.splice(@words, @is_open)
+  kept = @words.size - splice.dropped
+  removed = @words.split_off(kept)
+  @history.push(Reversal { kept, removed, was_open: @is_open, view: @view })
+  @words.extend(splice.added)
+  @is_open = splice.is_open
+  @view = @view.after(move)
+}
+
+// Takes back the latest button that hasn't been taken back yet, if there is one.
+pub fn Message.undo(edit self) {
+  latest = @history.pop() else return
+  @words.truncate(latest.kept)
+  @words.extend(latest.removed)
+  @is_open = latest.was_open
+  @view = latest.view
+}
+
+// Undo restores the words, the page and the history itself, so it also holds for any number of
+// buttons followed by as many undos.
+pub fn undo_restores_everything(before: Message, change: Change, move: Move) -> ProofOnly<Bool> {
+  claim result
+
+  var message = copy before
+  message.act(change, move)
+  message.undo()
+  proof_only(identical(message, before))
+}
+
+pub fn Message.speech(self) -> Str {
+  @words.utf8() else panic("buttons add and remove only whole characters")
+}
