@@ -1,0 +1,227 @@
+// Reads the board language, which README.md describes. Each mistake is a scan.ParseError.
+import scan { Scanner }
+import ./board { Action, Board, Button, Choice, Choices, Group, GroupId, Move, Page, PageId }
+import ./scanning { Delay, Rounds, Step, Timing }
+import ./times { next_time, next_word }
+import ./words { Change, Ending }
+
+// A page gets its id when it's first named, which may be before it's defined.
+type NamedPage { id: PageId, named_at: Size, choices: Choices? = none }
+
+type Parser { scanner: Scanner, pages: Map<Text, NamedPage> = Map(), groups: List<Group> = [] }
+
+// A page or a group whose closing brace hasn't come yet.
+type Block { label: Text, opened_at: Size, choices: List<Choice> = [] }
+
+pub fn parse_board(text: Str) -> Board {
+  var parser = Parser { scanner: times.scanner_for(text) }
+  timing = parser.timing()
+  parser.page()
+  while parser.scanner.skip_to_token() is not none { parser.page() }
+
+  var pages = List<Page>()
+  for name, page in parser.pages {
+    choices =
+      page.choices else fail parser.scanner.error_at(page.named_at, "there's no page called {name}")
+
+    pages.push(Page { name, choices })
+  }
+
+  Board { timing, start: PageId(0), pages, groups: parser.groups }
+}
+
+// Returns the next word and where it starts, without consuming it.
+fn Parser.peek_word(self) -> (Text, Size) {
+  var ahead = copy @scanner
+  next_word(edit ahead)
+}
+
+fn Parser.eat_word(edit self, word: Str) -> Bool {
+  if @peek_word().0 != word { return false }
+  @scanner.eat_token(word)
+}
+
+fn Parser.timing(edit self) -> Timing {
+  var step: Step? = none, delay: Delay = 0, rounds: Rounds = 2, given = Set<Text>()
+  loop {
+    (setting, start) = @peek_word()
+    if given.has(setting) { fail @scanner.error_at(start, "{setting} is set twice") }
+    given.add(setting)
+
+    if @eat_word("scan") {
+      (time, at) = next_time(edit @scanner)
+      step = Step.of(time) else fail @scanner.error_at(at, "scan must be from 1ms to 3600s")
+    } else if @eat_word("delay") {
+      (time, at) = next_time(edit @scanner)
+      delay = Delay.of(time) else fail @scanner.error_at(at, "delay can't be more than 3600s")
+    } else if @eat_word("rounds") {
+      (digits, at) = next_word(edit @scanner)
+      rounds = parse_rounds(digits)
+        else fail @scanner.error_at(at, "rounds must be a whole number, from 1 up")
+    } else if setting != "page" {
+      fail @scanner.error_at(start, "expected scan, delay, rounds or page")
+    } else {
+      declared = step
+        else fail @scanner.error_at(start, "set the speed before the first page, as in: scan 1s")
+
+      return Timing { step: declared, delay, rounds }
+    }
+  }
+}
+
+fn parse_rounds(digits: Str) -> Rounds? { Rounds.of(try digits.parse_digits(10)) }
+
+fn Parser.page(edit self) {
+  (_, start) = @peek_word()
+  if not @eat_word("page") { fail @scanner.error_at(start, "expected page") }
+  (name, named_at) = @peek_word()
+  _ = @page_id()
+  if @pages[name].choices is not none {
+    fail @scanner.error_at(named_at, "there's already a page called {name}")
+  }
+
+  choices = @choices(start)
+  @pages[name].choices = choices
+}
+
+fn Parser.page_id(edit self) -> PageId {
+  (name, named_at) = next_word(edit @scanner)
+  if name.is_empty() or name.chars.any(c => c.is_unsafe_to_print()) {
+    fail @scanner.error_at(named_at, "expected a page's name, without quotes")
+  }
+
+  unused = PageId(@pages.size)
+  @pages.get_or_insert(name, NamedPage { id: unused, named_at }).id
+}
+
+// Reads a page's braces and all that's between them.
+fn Parser.choices(edit self, page_start: Size) -> Choices {
+  @scanner.expect_token("\{")
+  var block = Block { label: "", opened_at: page_start }, outer = List<Block>()
+  loop {
+    (_, start) = @peek_word()
+    if @eat_word("button") {
+      block.choices.push(:button(@button()))
+    } else if @eat_word("group") {
+      label = @label()
+      @scanner.expect_token("\{")
+      outer.push(replace(edit block, Block { label, opened_at: start }))
+    } else if @scanner.eat_token("}") {
+      Block { label, opened_at, choices: listed } = take block
+      choices =
+        Choices.of(listed) else fail @scanner.error_at(opened_at, "this needs at least one button")
+
+      block = outer.pop() else return choices
+      block.choices.push(:group(GroupId(@groups.size)))
+      @groups.push(Group { label, choices })
+    } else if @scanner.is_at_end() {
+      fail @scanner.error_at(block.opened_at, "this has no closing }")
+    } else {
+      fail @scanner.error_at(start, "expected an action, button, group or }")
+    }
+  }
+}
+
+fn Parser.button(edit self) -> Button {
+  (_, start) = @peek_word()
+  label = @label()
+  is_undo = @eat_word("undo")
+  change = @change(label, start)
+  move = @move()
+
+  (next, next_start) = @peek_word()
+  has_more = @change(label, start) is not none or @move() is not none or next == "undo"
+  if is_undo and (change is not none or move is not none) or has_more {
+    at = if has_more { next_start } else { start }
+    fail @scanner.error_at(
+      at,
+      "a button has undo alone, or one word action and then one page action",
+    )
+  }
+
+  action: Action = if is_undo {
+    :undo
+  } else if change is none and move is none {
+    :act(:word(@checked_words(label, start)), :close)
+  } else {
+    :act(change else :nothing, move else :close)
+  }
+
+  Button { label, action }
+}
+
+fn Parser.change(edit self, label: Str, label_start: Size) -> Change? {
+  if @eat_word("word") { return :word(@words_or_label(label, label_start)) }
+  if @eat_word("prefix") { return :prefix(@words_or_label(label, label_start)) }
+  if @eat_word("suffix") { return :suffix(@words_or_label(label, label_start)) }
+  if @eat_word("space") { return :space }
+  if not @eat_word("ending") { return none }
+
+  var endings = List<Ending>()
+  loop {
+    from = @ending()
+    if not @eat_word("to") { fail @scanner.error_at(@peek_word().1, "expected to") }
+    endings.push(Ending { from, to: @ending() })
+    if not @eat_word("or") { return :endings(endings) }
+  }
+}
+
+fn Parser.move(edit self) -> Move? {
+  if @eat_word("go") { return :go(@page_id()) }
+  if @eat_word("open") { return :open(@page_id()) }
+  if @eat_word("stay") { return :stay }
+  if @eat_word("close") { return :close }
+  none
+}
+
+fn Parser.label(edit self) -> Text {
+  (label, start) = @quoted()
+  if label.is_blank() { fail @scanner.error_at(start, "a label can't be blank") }
+  label
+}
+
+fn Parser.ending(edit self) -> Text {
+  (ending, start) = @quoted()
+  if ending.has(' ') {
+    fail @scanner.error_at(start, "an ending can't have a space")
+  }
+
+  ending
+}
+
+fn Parser.words_or_label(edit self, label: Str, label_start: Size) -> Text {
+  if @scanner.skip_to_token() != '"' { return @checked_words(label, label_start) }
+  (text, start) = @quoted()
+  @checked_words(text, start)
+}
+
+fn Parser.checked_words(self, text: Str, start: Size) -> Text {
+  if text.split(' ').any(word => word.is_empty()) {
+    fail @scanner.error_at(start, "expected words with single spaces between them, and none around")
+  }
+
+  text
+}
+
+// Returns the text between quotes, and where the first quote is.
+fn Parser.quoted(edit self) -> (Text, Size) {
+  (_, start) = @peek_word()
+  if not @scanner.eat_token("\"") { fail @scanner.error_at(start, "expected text in \"quotes\"") }
+
+  var text = ""
+  loop {
+    text.add(@scanner.eat_chars_while(c => c != '"' and c != '\\' and not c.is_unsafe_to_print()))
+    if @scanner.eat("\"") { return (text, start) }
+    if @scanner.eat(`\"`) {
+      text.push('"')
+    } else if @scanner.eat(`\\`) {
+      text.push('\\')
+    } else {
+      fail match @scanner.peek() {
+        none | some('\n' | '\r') => @scanner.error_at(start, "this has no closing quote")
+        some('\\') => @scanner.error(`a backslash must be followed by " or \`)
+        else => @scanner.error("text can't have tabs or other control characters")
+      }
+    }
+  }
+}

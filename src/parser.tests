@@ -1,0 +1,95 @@
+const sample = """
+  scan 1.5s delay 300ms rounds 3  # Amina's settings
+  page home \{
+    group "Who" \{
+      group "Me" \{ button "ni" prefix open tense }
+      button "mama"
+    }
+    button "Undo" undo
+  }
+  page tense \{ button "now" prefix "na" go home }
+  """
+
+fn mistake(text: Str) -> Text {
+  _ = parse_board(text) catch e { return "{e.line}:{e.column} {e.message}" }
+  "none"
+}
+
+fn with_button(button: Str) -> Text { "scan 1s page home \{\nbutton {button}\n}" }
+
+fn action_of(button: Str) -> Action {
+  :button(parsed) = parse_board(with_button(button)).pages[0].choices[0] else panic("a button")
+  parsed.action
+}
+
+test "a board has its timing, pages and nested groups" {
+  parsed = parse_board(sample)
+  expect parsed.timing == Timing { step: 1500, delay: 300, rounds: 3 }
+  expect parsed.page(parsed.start).name == "home" and parsed.page(PageId(1)).name == "tense"
+  expect parsed.pages[0].choices[0] is :group(who) and parsed.group(who).label == "Who"
+  expect parsed.groups.map(group => (group.label, group.choices.size)) == [("Me", 1), ("Who", 2)]
+  expect parsed.groups[0].choices[0]
+    == :button(Button { label: "ni", action: :act(:prefix("ni"), :open(PageId(1))) })
+}
+
+test "there's no delay and there are two rounds unless the board says so" {
+  expect parse_board(with_button(`"a"`)).timing == Timing { step: 1000, delay: 0, rounds: 2 }
+}
+
+test "each kind of action" {
+  expect action_of(`"habari yako"`) == :act(:word("habari yako"), :close)
+  expect action_of(`"a" word stay`) == :act(:word("a"), :stay)
+  expect action_of(`"a" suffix "\"#\\"`) == :act(:suffix(`"#\`), :close)
+  expect action_of(`"a" space go home`) == :act(:space, :go(PageId(0)))
+  expect action_of(`"a" close`) == :act(:nothing, :close)
+  expect action_of(`"a" undo`) == :undo
+  expect action_of(`"a" ending "y" to "ies" or "" to "s"`)
+    == :act(:endings([Ending { from: "y", to: "ies" }, Ending { from: "", to: "s" }]), :close)
+}
+
+test "mistakes in the settings" {
+  expect mistake("") == "1:1 expected scan, delay, rounds or page"
+  expect mistake("page a") == "1:1 set the speed before the first page, as in: scan 1s"
+  expect mistake("scan 0s") == "1:6 scan must be from 1ms to 3600s"
+  expect mistake("delay 3601s") == "1:7 delay can't be more than 3600s"
+  expect mistake("rounds 0") == "1:8 rounds must be a whole number, from 1 up"
+  expect mistake("scan 1s\nscan 2s") == "2:1 scan is set twice"
+}
+
+test "mistakes in pages and groups" {
+  expect mistake("scan 1s\npage a \{}") == "2:1 this needs at least one button"
+  expect mistake(with_button(`"a" group "b" {}`)) == "2:12 this needs at least one button"
+  expect mistake(with_button(`"a" group "b" { button "c"`)) == "1:9 this has no closing }"
+  expect mistake(with_button(`"a" open food`)) == "2:17 there's no page called food"
+  expect mistake(with_button(`"a" } page home {`)) == "2:19 there's already a page called home"
+  expect mistake(with_button(`"a" go "home"`)) == "2:15 expected a page's name, without quotes"
+  expect mistake(with_button(`"a" } delay 1s`)) == "2:14 expected page"
+}
+
+test "mistakes in buttons" {
+  expect mistake(with_button("a")) == `2:8 expected text in "quotes"`
+  expect mistake(with_button(`"a`)) == "2:8 this has no closing quote"
+  expect mistake(with_button(`" " undo`)) == "2:8 a label can't be blank"
+  expect mistake(with_button(`"a\n"`)) == `2:10 a backslash must be followed by " or \`
+  expect mistake(with_button("\"a\tb\"")) == "2:10 text can't have tabs or other control characters"
+  expect mistake(with_button(`"a" sufix`)) == "2:12 expected an action, button, group or }"
+  expect mistake(with_button(`"a" ending "a" "i"`)) == "2:23 expected to"
+  expect mistake(with_button(`"a" ending "a b" to ""`)) == "2:19 an ending can't have a space"
+}
+
+test "words can't be empty or have stray spaces" {
+  button = each(`"a "`, `" a" prefix`, `"a" word "a  b"`, `"a" suffix ""`)
+  expect mistake(with_button(button)).contains("expected words with single spaces")
+}
+
+test "a button can't have actions that contradict each other" {
+  actions = each("undo stay", "word undo", "undo undo", "word space", "stay close", "stay word")
+  expect mistake(with_button("\"a\" {actions}")).contains("a button has undo alone, or one")
+}
+
+test "a damaged board is read or refused, without a panic" (position: u16, new_byte: u8?) {
+  var damaged = copy sample.bytes
+  at = Int(position) % damaged.size
+  if new_byte is some(byte) { damaged[at] = byte } else { damaged.truncate(at) }
+  _ = mistake(damaged.utf8_lossy())
+}
