@@ -12,6 +12,12 @@ pub type Change =
   | endings(List<Ending>)  // swaps the first of these that the words end with
   | space                  // finishes an open word
 
+// An ending may be taken away, but not if it's the whole word, which would leave a stray space.
+fn Ending.fits(self, words: [u8]) -> Bool {
+  rest = words.strip_suffix(@from) else return false
+  not @to.is_empty() or not (rest.is_empty() or rest.ends_with(" "))
+}
+
 // What a change comes to: it removes `dropped` bytes from the end, and then adds some.
 pub data Splice { dropped: Size = 0, added: List<u8> = [], is_open: Bool }
 
@@ -28,8 +34,7 @@ pub fn Change.splice(self, words: [u8], is_open: Bool) -> Splice {
     :suffix(text) => Splice { added: copy text.bytes, is_open: false }
     :space => Splice { is_open: false }
     :endings(endings) => {
-      ending = endings.first_where(ending => words.ends_with(ending.from))
-        else return Splice { is_open }
+      ending = endings.first_where(ending => ending.fits(words)) else return Splice { is_open }
 
       Splice { dropped: ending.from.size, added: copy ending.to.bytes, is_open: false }
     }

@@ -40,3 +40,9 @@ test "an ending that doesn't fit changes nothing, and leaves a word open" {
   expect said([swap_ending("a", "i")]) == ""
   expect said([:prefix("si"), swap_ending("a", "i"), :word("jui")]) == "sijui"
 }
+
+test "an ending can be taken away, unless it's the whole word" {
+  expect said([:word("cups"), swap_ending("s", "")]) == "cup"
+  expect said([:word("s"), swap_ending("s", "")]) == "s"
+  expect said([:word("an s"), swap_ending("s", ""), :word("sound")]) == "an s sound"
+}
