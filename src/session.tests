@@ -1,0 +1,100 @@
+import ./board { PageId }
+import ./parser { parse_board }
+
+const source = """
+  scan 10ms delay 4ms rounds 2
+  page home \{
+    group "Who" \{
+      button "ni" prefix open tense
+      group "Family" \{ button "mama" button "baba" button "dada" }
+    }
+    button "soma"
+    button "Undo" undo
+  }
+  page tense \{ button "na" prefix button "Undo" undo }
+  """
+
+fn said(presses: [Millis]) -> Text { replay(parse_board(source), presses).message.speech() }
+
+test "scanning starts again at each selection" {
+  expect said([4, 8, 12, 26]) == "ninasoma"
+  expect said([13, 27, 51]) == "dada"
+}
+
+test "a press within the delay of the one before selects nothing, but is counted" {
+  session = replay(parse_board(source), [14, 17, 28])
+  expect session.message.speech() == "soma soma"
+  expect session.effort == Effort { presses: 3, waiting: 28 } and session.too_soon == 1
+}
+
+test "a group that isn't used gives way to the top of the page" {
+  expect said([4, 18, 18 + 63]) == "dada"
+  expect said([4, 18, 18 + 74]) == "soma"
+}
+
+test "undo goes back through a temporary page to the start" {
+  parsed = parse_board(source)
+  once = replay(parsed, [4, 8, 12, 36]).message
+  expect once.speech() == "ni" and once.view.showing() == PageId(1)
+  expect replay(parsed, [4, 8, 12, 36, 50]).message == Message.new(parsed.start)
+  expect replay(parsed, [4, 8, 12, 36, 50, 74]).message == Message.new(parsed.start)
+}
+
+// Plays the screen a millisecond at a time and films it. A press looks its choice up in the film.
+fn filmed_selections(board: Board, presses: [Millis]) -> List<Choice?> {
+  var message = Message.new(board.start), selections = List<Choice?>(), now = 0
+  var film = List<Choice>(), choices = copy board.page(board.start).choices
+  var position = 0, shown_for = 0, rounds_left: Int? = none
+  for time in presses {
+    while now <= time {
+      film.push(choices[position])
+      now += 1
+      shown_for = (shown_for + 1) % board.timing.step
+      if shown_for > 0 { continue }
+      position = (position + 1) % choices.size
+      if position == 0 { rounds_left = rounds_left.map(left => left - 1) }
+      if rounds_left == 0 {
+        choices = board.page(message.view.showing()).choices
+        rounds_left = none
+      }
+    }
+
+    seen: Choice? = film.get(film.size - 1 - board.timing.delay)
+    selections.push(seen)
+    match seen else continue {
+      :group(group) => {
+        choices = board.group(group).choices
+        rounds_left = board.timing.rounds
+      }
+      :button(button) => {
+        if button.action is :act(change, move) { message.act(change, move) } else { message.undo() }
+        choices = board.page(message.view.showing()).choices
+        rounds_left = none
+      }
+    }
+
+    film.clear()
+    now = time
+    position = 0
+    shown_for = 0
+  }
+
+  selections
+}
+
+type Few = Int where 1 <= it <= 12
+type Gap = Int where 0 <= it <= 100
+
+test "presses select what a film of the screen shows" (
+  gaps: List<Gap>,
+  step: Few,
+  delay: Few?,
+  rounds: Few,
+) {
+  timing = scanning.Timing { step, delay: delay else 0, rounds }
+  parsed = Board { ..parse_board(source), timing }
+  var presses = List<Millis>(), session = Session.new(parsed), selections = List<Choice?>()
+  for gap in gaps { presses.push((presses.last() else 0) + gap) }
+  for time in presses { selections.push(session.press(parsed, time)) }
+  expect selections == filmed_selections(parsed, presses)
+}
