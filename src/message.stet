@@ -52,6 +52,15 @@ pub fn undo_restores_everything(before: Message, change: Change, move: Move) -> 
   proof_only(identical(message, before))
 }
 
-pub fn Message.speech(self) -> Str {
-  @words.utf8() else panic("buttons add and remove only whole characters")
+pub fn Message.speech(self) -> Str { @speech_from(0) }
+
+// Returns the end of the speech, without going through all of it.
+pub fn Message.recent_speech(self, max_bytes: Size) -> Str {
+  var start = max(@words.size - max_bytes, 0)
+  while @words.get(start) is some(0x80..=0xbf) { start += 1 }  // These continue a character.
+  @speech_from(start)
+}
+
+fn Message.speech_from(self, start: Size) -> Str {
+  @words[start..].utf8() else panic("buttons add and remove only whole characters")
 }

@@ -27,6 +27,13 @@ test "undo brings back a swapped ending, an open word and a temporary page" {
   expect message.view == View { page: PageId(0), temporary: PageId(1) }
 }
 
+test "recent speech never starts inside a character" {
+  var message = Message.new(PageId(0))
+  message.act(:word("mũndũ"), :close)
+  expect [1, 2, 5, 6, 99].map(size => message.recent_speech(size))
+    == ["", "ũ", "ndũ", "ũndũ", "mũndũ"]
+}
+
 type Step = undo | act(Change, Move)
 
 test "undo agrees with keeping a copy before each button" (steps: List<Step>) {

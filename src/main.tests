@@ -1,0 +1,49 @@
+// These tests run the real main on a simulated machine.
+import server/scenarios { CommandResult, run_command, write_file }
+
+const swahili: Str = embed "../boards/swahili.board"
+
+fn with_boards(scene: fn()) {
+  scenarios.run(main, autostart: false, files: [("swahili", swahili)], scene)
+}
+
+fn refusal(exit_code: u8, message: Str) -> CommandResult {
+  CommandResult { exit_code, stderr: "oneswitch: {message}\n" }
+}
+
+test "run prints the speech and its effort" with scenarios {
+  with_boards(() => {
+    write_file("presses", "0.5s 1s 1.5s 2s 2.5s 4s 4.5s 5s")
+    said = CommandResult { stdout: "ninataka maji\n8 presses, 5s of waiting\n" }
+    expect run_command("run swahili presses") == said
+    expect run_command("run swahili -", input: "0.5s 1s 1.5s 2s 2.5s 4s 4.5s 5s") == said
+    expect run_command("run swahili") == CommandResult { stdout: "\n0 presses, 0s of waiting\n" }
+  })
+}
+
+test "a trace shows each press, and how undo restores the words and the page" with scenarios {
+  with_boards(() => {
+    expect run_command("run swahili --trace", input: "0.5s 1s 1.1s 2.5s 6s").stdout.lines() == [
+      `0.5s     # group  Nafsi`,
+      `1s       # button ni           page wakati     "ni"`,
+      `1.1s     # too soon`,
+      `2.5s     # button ta           page vitenzi    "nita"`,
+      `6s       # button Tendua       page wakati     "ni"`,
+      `ni`,
+      `5 presses, 6s of waiting (1 too soon)`,
+    ]
+  })
+}
+
+test "bad input is refused, with its file and place" with scenarios {
+  with_boards(() => {
+    write_file("broken", "scan 1s\npage a \{ button \"b\" go c }")
+    expect run_command("run broken") == refusal(2, "broken:2:24: there's no page called c")
+    expect run_command("run missing") == refusal(2, "missing: no such file or folder")
+    expect run_command("run swahili missing") == refusal(2, "missing: no such file or folder")
+    expect run_command("run swahili", input: "2s 1s")
+      == refusal(2, "standard input:1:4: this press is earlier than the one before it, at 2s")
+    write_file("binary", [u8(0xff)])
+    expect run_command("run swahili binary") == refusal(2, "binary: not UTF-8 text")
+  })
+}
