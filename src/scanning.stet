@@ -81,3 +81,22 @@ proof fn light_in_closed_form(moves: Int, rounds: Int, group_size: Int, page_siz
     light_in_closed_form(moves - 1, rounds, group_size, page_size)
   }
 }
+
+// Returns how long after scanning starts to press for a choice. It aims for the middle of the
+// highlight, since a person can't hit its first millisecond.
+pub fn Timing.aim(self, position: Size) -> Millis { @delay + position * @step + @step / 2 }
+
+// An aimed press selects its choice, even if it's early or late by anything under half a step.
+pub proof fn aim_has_a_margin(
+  timing: Timing,
+  wanted: Highlight,
+  group: Size,
+  page: Size,
+  at: Millis,
+) {
+  require page > 0, wanted.is_in_group == (group > 0)
+  require wanted.position < if group > 0 { group } else { page }
+  require -timing.step < 2 * (at - timing.aim(wanted.position)) < timing.step
+
+  claim timing.selected(at, group, page) == wanted
+}

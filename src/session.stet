@@ -6,6 +6,10 @@ import ./scanning { Millis }
 // All the time up to the last press is spent waiting for the highlight or reacting to it.
 pub data Effort { presses: Int = 0, waiting: Millis = 0 }
 
+pub fn Effort.plus(self, more: Effort) -> Effort {
+  Effort { presses: @presses + more.presses, waiting: @waiting + more.waiting }
+}
+
 pub type Session {
   pub readonly message: Message,
   pub readonly effort: Effort = Effort {},
