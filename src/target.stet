@@ -1,0 +1,124 @@
+// Tells the search which words could still become the target sentence.
+//
+// Without endings, those are just the beginnings of the sentence. With them, the words may have to
+// stray from it, as "pika" and "pikia" do on the way to "pikiwa". So the hopeful words are those
+// that can be spelled along *tracks*. The first track is the sentence, and each old ending has one
+// too. Wherever a new ending can be spelled, the track forks into that of the old ending that it
+// replaces. This ignores the pages, so it may keep hopeless words, but it never drops hopeful ones.
+import ./words { Change, Ending }
+
+// Words, held as how many bytes of the sentence they begin with, and what follows those.
+pub data Draft { matched: Size = 0, stray: List<u8> = [], is_open: Bool = false }
+
+// A place on a track: the byte that comes next on it, and the starts of the tracks that fork there.
+type Spot { next: u8?, forks: List<Size> = [] }
+
+pub type Target {
+  sentence: List<u8>,
+  longest_ending: Size,
+  spots: List<Spot> = [],
+  reached: List<List<Size>> = [],  // the spots that each beginning of the sentence leads to
+}
+
+// `changes` has to include every change that will be passed to `after`.
+pub fn Target.new(sentence: Str, changes: [Change]) -> Target {
+  var endings = Set<Ending>()
+  for change in changes {
+    if change is :endings(swaps) {
+      endings.extend(swaps.filter(swap => not swap.from.is_empty()))
+    }
+  }
+
+  longest_ending = endings.map(ending => ending.from.size).max() else 0
+  var target = Target { sentence: copy sentence.bytes, longest_ending }
+  _ = target.add_track(sentence)
+  target.add_detours(endings.keys())
+
+  var spots = target.with_forks([0])
+  for byte in sentence.bytes {
+    target.reached.push(spots)
+    spots = target.follow(spots, [byte])
+  }
+
+  target.reached.push(spots)
+  target
+}
+
+// Returns the track's first spot.
+fn Target.add_track(edit self, text: Str) -> Size {
+  start = @spots.size
+  for byte in text.bytes { @spots.push(Spot { next: byte }) }
+  @spots.push(Spot { next: none })
+  start
+}
+
+fn Target.add_detours(edit self, endings: [Ending]) {
+  var tracks = Map<Text, Size>()
+  for ending in endings {
+    if not tracks.has(ending.from) { tracks[ending.from] = @add_track(ending.from) }
+  }
+
+  // A new fork can make another ending possible, so this repeats until none is added. Forks lead
+  // onward, so going backward needs fewer passes.
+  var has_grown = true
+  while has_grown {
+    has_grown = false
+    for at in reverse 0..@spots.size {
+      here = @with_forks([at])
+      for ending in endings {
+        if @follow(here, ending.to).is_empty() or @spots[at].forks.has(tracks[ending.from]) {
+          continue
+        }
+
+        @spots[at].forks.push(tracks[ending.from])
+        has_grown = true
+      }
+    }
+  }
+}
+
+fn Target.with_forks(self, take spots: List<Size>) -> List<Size> {
+  var all = spots, done = 0
+  while done < all.size {
+    for fork in @spots[all[done]].forks { all.push_unique(fork) }
+    done += 1
+  }
+
+  all
+}
+
+// Returns the spots that spelling `bytes` can lead to.
+fn Target.follow(self, from: [Size], bytes: [u8]) -> List<Size> {
+  first = bytes.first() else return copy from
+  var spots = @step(from, first)
+  for byte in bytes[1..] {
+    if spots.is_empty() { break }
+    spots = @step(spots, byte)
+  }
+
+  spots
+}
+
+fn Target.step(self, from: [Size], byte: u8) -> List<Size> {
+  @with_forks(from.filter_map(at => if @spots[at].next == byte { at + 1 } else { none }))
+}
+
+pub fn Target.is_said(self, draft: Draft) -> Bool {
+  draft.matched == @sentence.size and draft.stray.is_empty()
+}
+
+// Returns the draft after a change, or none if only undo could then lead to the sentence.
+pub fn Target.after(self, draft: Draft, change: Change) -> Draft? {
+  start = max(draft.matched - @longest_ending - 1, 0)
+  var tail = concat([@sentence[start..draft.matched], draft.stray])
+  splice = change.splice(tail, draft.is_open)
+  tail.truncate(tail.size - splice.dropped)
+  tail.extend(splice.added)
+
+  var same = 0
+  while same < tail.size and @sentence.get(start + same) == tail[same] { same += 1 }
+  matched = start + same
+  stray = tail[same..]
+  if not stray.is_empty() and @follow(@reached[matched], stray).is_empty() { return none }
+  Draft { matched, stray, is_open: splice.is_open }
+}
