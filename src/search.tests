@@ -1,0 +1,94 @@
+import ./parser { parse_board }
+import ./session { Session, replay }
+
+// Each press takes 1s, and another 2s for each choice that it lets pass.
+fn board_of(pages: Str) -> Board { parse_board("scan 2s {pages}") }
+
+fn find(pages: Str, sentence: Str, budget: Budget = 10_000) -> List<Millis> {
+  find_presses(board_of(pages), Request { sentence, budget })
+}
+
+test "the quickest way is found, even if it takes more presses" {
+  pages = `page home { button "ni" prefix button "na" button "x" button "y" button "nina" }`
+  expect find(pages, "nina") == [1000, 4000]
+  expect find(pages, "") == []
+}
+
+test "a way may go through other pages, and through words that aren't in the sentence" {
+  pages = `page a { button "pika" word open b } page b { button "-iwa" ending "a" to "iwa" }`
+  expect find(pages, "pikiwa pika") == [1000, 2000, 3000]
+}
+
+test "a sentence that can't be said is told apart from a budget that's too small" {
+  pages = `page home { button "maji" button "chai" }`
+  expect find(pages, "maji moto") fails NotFound { reason: :impossible, reached: 4 }
+  expect find(pages, each("maji ", "maji  chai", "Maji")) fails NotFound { reason: :impossible, .. }
+  expect find(pages, "maji chai", budget: 3) fails NotFound { reason: :out_of_budget, reached: 4 }
+  expect find(pages, "maji chai", budget: 4) == [1000, 4000]
+}
+
+test "the budget ends a search that could stray for ever" {
+  pages = `page home { button "s" suffix button "one" ending "s" to "" }`
+  expect find(pages, "x") fails NotFound { reason: :out_of_budget, .. }
+}
+
+table Words | source: Str {
+  nothing   | ""
+  word      | `word "a"`
+  phrase    | `word "ab a"`
+  prefix    | `prefix "a"`
+  other     | `prefix "b"`
+  suffix    | `suffix "b"`
+  space     | "space"
+  swap      | `ending "a" to "b"`
+  grow      | `ending "b" to "ba" or "" to "b"`
+  shrink    | `ending "ab" to "b"`
+  erase     | `ending "b" to ""`
+}
+
+table Pages | source: Str {
+  close     | "close"
+  stay      | "stay"
+  go_first  | "go first"
+  go_second | "go second"
+  open      | "open second"
+}
+
+type Buttons = [(Words, Pages); 6]
+
+fn small_board(buttons: Buttons) -> Board {
+  [a, b, c, d, e, f] = buttons.map(((change, move)) => "button \"x\" {change.source} {move.source}")
+    else panic("there are six")
+  first = "page first \{ {a} group \"g\" \{ {b} {c} } {d} }"
+  board_of("delay 6s {first} page second \{ {e} button \"u\" undo {f} }")
+}
+
+const most_presses = 5
+
+// Tries every run of a few presses in a real session, including those that undo or let the
+// highlight come round again. Returns the efforts with which each sentence was said.
+fn try_everything(board: Board) -> Map<Text, Set<Effort>> {
+  var efforts = Map<Text, Set<Effort>>(), sessions: List<Session> = [Session.new(board)]
+  while sessions.pop() is some(current) {
+    efforts.get_or_insert(current.message.speech(), Set()).add(current.effort)
+    if current.effort.presses == most_presses { continue }
+    for wait in [7000, 9000, 11_000, 13_000] {
+      var next = copy current
+      _ = next.press(board, current.effort.waiting + wait)
+      sessions.push(next)
+    }
+  }
+
+  efforts
+}
+
+test "whatever a few presses can say is found, and with no more effort" (buttons: Buttons) {
+  small = small_board(buttons)
+  for sentence, efforts in try_everything(small) {
+    found = replay(small, find_presses(small, Request { sentence, budget: 10_000_000 }))
+    expect found.message.speech() == sentence
+    for effort in efforts {
+      expect (found.effort.waiting, found.effort.presses) <= (effort.waiting, effort.presses)
+    }
+  }
+}
