@@ -5,24 +5,34 @@ import scan
 import system
 import ./board { Board }
 import ./parser
+import ./plan { propose }
 import ./report
 import ./scanning
+import ./search { NotFound, Request }
 import ./session
 import ./times
 
 // Runs one-switch communication boards, and counts the effort behind each sentence.
 type Command =
   | run(board: cli.File, presses: cli.FileOrDash?, Run)  // print what timed presses say
+  | plan(board: cli.File, sentence: Text, Plan)          // find presses that say a sentence
 
 data Run {
   trace: Bool,  // list what each press did
 }
 
+data Plan {
+  budget: search.Budget = 5_000_000,  // give up after N steps of search
+}
+
 Command is cli.Cli
+Plan is cli.Cli
 Run is cli.Cli
 
 table Exit  | code: u8 {
+  no_way    | 1
   bad_input | 2
+  gave_up   | 3
 }
 
 type Stop { exit: Exit, message: Text }
@@ -53,10 +63,29 @@ fn run(board_file: cli.File, presses_file: cli.File?, options: Run) -> Text {
   listing + report.outcome(session.replay(board, presses))
 }
 
+fn explain(failure: NotFound, request: Request) -> Stop {
+  reached = request.sentence.first_bytes(failure.reached)
+  progress = if reached.is_empty() { "" } else { " (the search got as far as \"{reached}\")" }
+  match failure.reason {
+    :impossible => Stop { exit: :no_way, message: "this board can't say that{progress}" }
+    :out_of_budget => Stop {
+      exit: :gave_up,
+      message: "the budget ran out{progress}, but a larger --budget may find a way",
+    }
+  }
+}
+
+fn plan(board_file: cli.File, sentence: Str, options: Plan) -> Text {
+  board = read_board(board_file)
+  request = Request { sentence, budget: options.budget }
+  propose(board, request) catch failure { fail explain(failure, request) }
+}
+
 fn main() -> u8 {
   command = cli.read<Command>("oneswitch") catch e { return cli.report(e) }
   output = match command {
     :run(board, presses, options) => run(board, presses?.file(), options)
+    :plan(board, sentence, options) => plan(board, sentence, options)
   } catch stop {
     return io.report(stop.exit.code, "oneswitch: {system.unquoted_line(stop.message)}")
   }

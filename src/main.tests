@@ -2,9 +2,10 @@
 import server/scenarios { CommandResult, run_command, write_file }
 
 const swahili: Str = embed "../boards/swahili.board"
+const english: Str = embed "../boards/english.board"
 
 fn with_boards(scene: fn()) {
-  scenarios.run(main, autostart: false, files: [("swahili", swahili)], scene)
+  scenarios.run(main, autostart: false, files: [("swahili", swahili), ("english", english)], scene)
 }
 
 fn refusal(exit_code: u8, message: Str) -> CommandResult {
@@ -45,5 +46,47 @@ test "bad input is refused, with its file and place" with scenarios {
       == refusal(2, "standard input:1:4: this press is earlier than the one before it, at 2s")
     write_file("binary", [u8(0xff)])
     expect run_command("run swahili binary") == refusal(2, "binary: not UTF-8 text")
+  })
+}
+
+test "a plan lists each press, and then the speech and its effort" with scenarios {
+  with_boards(() => {
+    expect run_command("plan swahili sitaki").stdout.lines() == [
+      `0.8s     # group  Nafsi`,
+      `5.6s     # button si           page vitenzi    "si"`,
+      `6.4s     # group  Hisia`,
+      `7.2s     # button taka         page mwanzo     "sitaka"`,
+      `11s      # group  Mwisho`,
+      `11.8s    # button -i           page mwanzo     "sitaki"`,
+      `# sitaki`,
+      `# 6 presses, 11.8s of waiting`,
+    ]
+  })
+}
+
+test "a plan can be given to run, and says its sentence with the same effort" with scenarios {
+  with_boards(() => {
+    for (name, sentence) in [
+      ("swahili", "ninakupenda mama"),
+      ("swahili", "nitapikiwa ugali nyumbani?"),
+      ("swahili", "ninataka maziwa ya ng'ombe tafadhali"),
+      ("english", "I am making tea."),
+      ("english", "the babies liked you?"),
+      ("english", "you need unhappy goats"),
+    ] {
+      planned = run_command("plan {name} \"{sentence}\"").stdout
+      said = run_command("run {name}", input: planned).stdout.lines()
+      expect said[0] == sentence and planned.ends_with("# {said[0]}\n# {said[1]}\n")
+    }
+  })
+}
+
+test "no way and no budget left have their own exit codes" with scenarios {
+  with_boards(() => {
+    expect run_command("plan swahili 'ninataka x'")
+      == refusal(1, `this board can't say that (the search got as far as "ninataka")`)
+    expect run_command("plan swahili maji --budget 0")
+      == refusal(3, "the budget ran out, but a larger --budget may find a way")
+    expect run_command("plan swahili maji --budget=-1").exit_code == 2
   })
 }

@@ -1,0 +1,23 @@
+// Proposes presses for a sentence. Nothing that the search finds is shown until it's been replayed.
+import ./board { Board }
+import ./report
+import ./search { Request }
+import ./session
+import ./times
+
+// Whether the printed text, read back as the run command reads it, does what was asked.
+fn fulfills(board: Board, request: Request, printed: Str) -> Bool {
+  presses = times.parse_presses(printed) catch _ { return false }
+  session.replay(board, presses).message.words == request.sentence.bytes
+}
+
+// Returns the plan as it's to be printed, which is itself a list of presses.
+pub fn propose(board: Board, request: Request) -> Text {
+  claim if succeeds { fulfills(board, request, result) }
+
+  presses = search.find_presses(board, request)
+  var printed = report.listing(board, presses)
+  for line in report.outcome(session.replay(board, presses)).lines() { printed.add("# {line}\n") }
+  if not fulfills(board, request, printed) { panic("the search's presses didn't pass replay") }
+  printed
+}

@@ -1,0 +1,11 @@
+import ./parser { parse_board }
+
+fn two_words() -> Board {
+  parse_board(`scan 1s page home { button "maji" button "chai" }`)
+}
+
+test "the check accepts only presses that say exactly the sentence" {
+  request = Request { sentence: "maji chai", budget: 100 }
+  expect fulfills(two_words(), request, "0.5s 2s")
+  expect not fulfills(two_words(), request, each("", "0.5s", "0.5s 1s", "0.5s 2s 2.5s", "0.5s 2"))
+}
