@@ -21,12 +21,18 @@ data Run {
   trace: Bool,  // list what each press did
 }
 
+type MaxPresses = Int where it >= 0
+type MaxWaiting = Duration where it >= 0s, "can't be negative"
+
 data Plan {
+  least: search.Measure = :waiting,   // what to keep smallest
+  max_presses: MaxPresses?,           // allow at most N presses
+  max_waiting: MaxWaiting?,           // allow at most this long, as in 45s
   budget: search.Budget = 5_000_000,  // give up after N steps of search
 }
 
 Command is cli.Cli
-Plan is cli.Cli
+Plan is cli.Cli { least as "--least" }
 Run is cli.Cli
 
 table Exit  | code: u8 {
@@ -68,6 +74,10 @@ fn explain(failure: NotFound, request: Request) -> Stop {
   progress = if reached.is_empty() { "" } else { " (the search got as far as \"{reached}\")" }
   match failure.reason {
     :impossible => Stop { exit: :no_way, message: "this board can't say that{progress}" }
+    :over_limits => Stop {
+      exit: :no_way,
+      message: "this board can't say that within the limits{progress}",
+    }
     :out_of_budget => Stop {
       exit: :gave_up,
       message: "the budget ran out{progress}, but a larger --budget may find a way",
@@ -77,7 +87,14 @@ fn explain(failure: NotFound, request: Request) -> Stop {
 
 fn plan(board_file: cli.File, sentence: Str, options: Plan) -> Text {
   board = read_board(board_file)
-  request = Request { sentence, budget: options.budget }
+  request = Request {
+    sentence,
+    budget: options.budget,
+    least: options.least,
+    max_presses: options.max_presses,
+    max_waiting: options.max_waiting.map(limit => limit.ms()),
+  }
+
   propose(board, request) catch failure { fail explain(failure, request) }
 }
 

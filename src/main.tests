@@ -90,3 +90,18 @@ test "no way and no budget left have their own exit codes" with scenarios {
     expect run_command("plan swahili maji --budget=-1").exit_code == 2
   })
 }
+
+test "a helper can trade waiting for presses, and limit either" with scenarios {
+  with_boards(() => {
+    write_file("b", `scan 2s page p { button "a" suffix button "x" button "y" button "aa" }`)
+    expect run_command("plan b aa").stdout.ends_with("# 2 presses, 2s of waiting\n")
+    for options in ["--least presses", "--max-presses 1", "--least presses --max-waiting 7s"] {
+      expect run_command("plan b aa {options}").stdout.ends_with("# 1 press, 7s of waiting\n")
+    }
+
+    expect run_command("plan b aa --max-waiting 1999ms")
+      == refusal(1, `this board can't say that within the limits (the search got as far as "a")`)
+    expect run_command("plan b aa --max-waiting=-1s").exit_code == 2
+    expect run_command("plan b aa --max-presses=-1").exit_code == 2
+  })
+}

@@ -8,7 +8,8 @@ import ./times
 // Whether the printed text, read back as the run command reads it, does what was asked.
 fn fulfills(board: Board, request: Request, printed: Str) -> Bool {
   presses = times.parse_presses(printed) catch _ { return false }
-  session.replay(board, presses).message.words == request.sentence.bytes
+  replayed = session.replay(board, presses)
+  replayed.message.words == request.sentence.bytes and request.allows(replayed.effort)
 }
 
 // Returns the plan as it's to be printed, which is itself a list of presses.

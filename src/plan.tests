@@ -9,3 +9,10 @@ test "the check accepts only presses that say exactly the sentence" {
   expect fulfills(two_words(), request, "0.5s 2s")
   expect not fulfills(two_words(), request, each("", "0.5s", "0.5s 1s", "0.5s 2s 2.5s", "0.5s 2"))
 }
+
+test "the check refuses presses that go over a limit" {
+  request = Request { sentence: "maji chai", budget: 100, max_presses: 2, max_waiting: 2000 }
+  expect fulfills(two_words(), request, "0.5s 2s")
+  expect not fulfills(two_words(), request, "0.5s 2.001s")
+  expect not fulfills(two_words(), Request { ..request, max_presses: 1 }, "0.5s 2s")
+}

@@ -12,13 +12,40 @@ import ./words { Change }
 
 pub type Budget = Int where it >= 0
 
+pub type Measure = waiting | presses
+
 pub data Request {
   sentence: Text,
-  budget: Budget,  // how many steps the search may take, where trying a button is a step
+  budget: Budget,             // how many steps the search may take, where trying a button is a step
+  least: Measure = :waiting,  // The other measure breaks ties.
+  max_presses: Int? = none,
+  max_waiting: Millis? = none,
+}
+
+pub fn Request.allows(self, effort: Effort) -> Bool {
+  if @max_presses is some(limit) and effort.presses > limit { return false }
+  if @max_waiting is some(limit) and effort.waiting > limit { return false }
+  true
+}
+
+fn Request.rank(self, effort: Effort) -> (Int, Int) {
+  match @least {
+    :waiting => (effort.waiting, effort.presses)
+    :presses => (effort.presses, effort.waiting)
+  }
+}
+
+// How much of its limit the effort uses, in the measure that isn't being made least. A harder way
+// to a state is still worth following if it uses less, since only it may finish within the limit.
+fn Request.limit_used(self, effort: Effort) -> Int {
+  match @least {
+    :waiting => if @max_presses is none { 0 } else { effort.presses }
+    :presses => if @max_waiting is none { 0 } else { effort.waiting }
+  }
 }
 
 // Why the search ended without a way. Only `out_of_budget` leaves open whether there is one.
-pub type Reason = impossible | out_of_budget
+pub type Reason = impossible | over_limits | out_of_budget
 
 // `reached` is how many bytes of the sentence the search managed to say.
 pub data NotFound { reason: Reason, reached: Size }
@@ -26,22 +53,22 @@ pub data NotFound { reason: Reason, reached: Size }
 data State { draft: Draft, view: View }
 
 // A way to reach a state: an earlier visit, and the route that was taken on its page.
-type Way { state: State, effort: Effort, last: (Size, Size)? }
+type Way { state: State, effort: Effort, rank: (Int, Int), last: (Size, Size)? }
 type Visit { view: View, effort: Effort, last: (Size, Size)? }
 
 type Search {
+  request: Request,
   target: Target,
   routes: List<List<Route>>,  // for each page
   steps_left: Int,
   queue: Heap<Way> = Heap(),
   visits: List<Visit> = [],
-  visited: Set<State> = Set(),
+  visited: Map<State, Int> = Map(),  // the lowest `limit_used` of each state's visits
   reached: Size = 0,
+  has_met_limit: Bool = false,
 }
 
-fn is_easier(a: Way, b: Way) -> Bool {
-  (a.effort.waiting, a.effort.presses) < (b.effort.waiting, b.effort.presses)
-}
+fn is_easier(a: Way, b: Way) -> Bool { a.rank < b.rank }
 
 fn change_of(choice: Choice) -> Change? {
   if choice is :button(button) and button.action is :act(change, _) { change } else { none }
@@ -52,32 +79,50 @@ pub fn find_presses(board: Board, request: Request) -> List<Millis> {
   all_routes = board.pages.map(page => routes.routes_on(board, page))
   changes = all_routes.flat_map(on_page => on_page.filter_map(route => change_of(route.choice)))
   var search = Search {
+    request,
     target: Target(request.sentence, changes),
     routes: all_routes,
     steps_left: request.budget,
   }
 
   start = State { draft: Draft {}, view: View { page: board.start } }
-  search.queue.push(Way { state: start, effort: Effort {}, last: none }, is_easier)
+  search.offer(start, Effort {}, none)
   while search.queue.pop(is_easier) is some(way) {
-    if search.visited.has(way.state) { continue }
+    if search.has_done_better(way.state, way.effort) { continue }
     search.visit(way)
     if search.target.is_said(way.state.draft) { return search.presses_to_latest_visit() }
     search.try_buttons(way)
   }
 
-  fail NotFound { reason: :impossible, reached: search.reached }
+  reason: Reason = if search.has_met_limit { :over_limits } else { :impossible }
+  fail NotFound { reason, reached: search.reached }
+}
+
+// Visits are made in order of rank, so any earlier one was at least as easy.
+fn Search.has_done_better(self, state: State, effort: Effort) -> Bool {
+  @visited.get(state) is some(used) and used <= @request.limit_used(effort)
+}
+
+fn Search.offer(edit self, take state: State, effort: Effort, last: (Size, Size)?) {
+  if @has_done_better(state, effort) { return }
+  if @request.allows(effort) {
+    @queue.push(Way { state, effort, rank: @request.rank(effort), last }, is_easier)
+  } else {
+    @has_met_limit = true
+  }
 }
 
 fn Search.visit(edit self, way: Way) {
-  @visited.add(way.state)
+  @visited[way.state] = @request.limit_used(way.effort)
   @visits.push(Visit { view: way.state.view, effort: way.effort, last: way.last })
   @reached = max(@reached, way.state.draft.matched)
 }
 
 // Queues the ways that go on from the latest visit.
 fn Search.try_buttons(edit self, way: Way) {
-  for at, route in @routes[Int(way.state.view.showing())] {
+  page = Int(way.state.view.showing())
+  for at in 0..@routes[page].size {
+    route = @routes[page][at]
     :button(button) = route.choice else continue
     :act(change, move) = button.action else continue
 
@@ -89,9 +134,8 @@ fn Search.try_buttons(edit self, way: Way) {
 
     draft = @target.after(way.state.draft, change) else continue
     state = State { draft, view: way.state.view.after(move) }
-    if @visited.has(state) { continue }
     effort = way.effort.plus(route.effort)
-    @queue.push(Way { state, effort, last: (@visits.size - 1, at) }, is_easier)
+    @offer(state, effort, (@visits.size - 1, at))
   }
 }
 

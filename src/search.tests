@@ -14,6 +14,24 @@ test "the quickest way is found, even if it takes more presses" {
   expect find(pages, "") == []
 }
 
+test "the fewest presses can be asked for instead" {
+  five =
+    board_of(`page home { button "ni" prefix button "na" button "x" button "y" button "nina" }`)
+  expect find_presses(five, Request { sentence: "nina", budget: 100, least: :presses }) == [9000]
+}
+
+test "a slower start is kept if only it can finish within the limit on presses" {
+  five =
+    board_of(`page home { button "ni" prefix button "na" button "x" button "y" button "nina" }`)
+  request = Request { sentence: "nina x", budget: 100, max_presses: 2 }
+  expect find_presses(five, request) == [9000, 14_000]
+  expect find_presses(five, Request { ..request, max_waiting: 14_000 }) == [9000, 14_000]
+  expect find_presses(five, Request { ..request, max_waiting: 13_999 }) fails NotFound {
+    reason: :over_limits,
+    ..,
+  }
+}
+
 test "a way may go through other pages, and through words that aren't in the sentence" {
   pages = `page a { button "pika" word open b } page b { button "-iwa" ending "a" to "iwa" }`
   expect find(pages, "pikiwa pika") == [1000, 2000, 3000]
@@ -89,6 +107,37 @@ test "whatever a few presses can say is found, and with no more effort" (buttons
     expect found.message.speech() == sentence
     for effort in efforts {
       expect (found.effort.waiting, found.effort.presses) <= (effort.waiting, effort.presses)
+    }
+  }
+}
+
+type FewPresses = Int where 0 <= it <= most_presses
+type Seconds = Int where 0 <= it <= 60
+
+test "within limits, the search finds exactly the best way, or says that there's none" (
+  buttons: Buttons,
+  least: Measure,
+  max_presses: FewPresses,
+  max_seconds: Seconds?,
+) {
+  small = small_board(buttons)
+  max_waiting = max_seconds.map(seconds => seconds * 1000)
+  for sentence, efforts in try_everything(small) {
+    allowed = efforts.keys().filter(effort => {
+      effort.presses <= max_presses and effort.waiting <= (max_waiting else effort.waiting)
+    })
+
+    request = Request { sentence, budget: 10_000_000, least, max_presses, max_waiting }
+    best = allowed.min_by(effort => match least {
+      :waiting => (effort.waiting, effort.presses)
+      :presses => (effort.presses, effort.waiting)
+    })
+
+    if best is some(effort) {
+      found = replay(small, find_presses(small, request))
+      expect found.message.speech() == sentence and found.effort == effort
+    } else {
+      expect find_presses(small, request) fails NotFound { reason: :over_limits, .. }
     }
   }
 }
