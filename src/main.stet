@@ -35,10 +35,11 @@ Command is cli.Cli
 Plan is cli.Cli { least as "--least" }
 Run is cli.Cli
 
-table Exit  | code: u8 {
-  no_way    | 1
-  bad_input | 2
-  gave_up   | 3
+table Exit    | code: u8 {
+  no_way      | 1
+  bad_input   | 2
+  gave_up     | 3
+  lost_output | 4
 }
 
 type Stop { exit: Exit, message: Text }
@@ -107,6 +108,9 @@ fn main() -> u8 {
     return io.report(stop.exit.code, "oneswitch: {system.unquoted_line(stop.message)}")
   }
 
-  io.with_stdout(add => add(output))
+  io.write_stdout(output) catch e {
+    return io.report(Exit.lost_output.code, "oneswitch: the output is incomplete: {e}")
+  }
+
   0
 }
