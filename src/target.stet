@@ -77,11 +77,12 @@ fn Target.add_detours(edit self, endings: [Ending]) {
   }
 }
 
-fn Target.with_forks(self, take spots: List<Size>) -> List<Size> {
-  var all = spots, done = 0
-  while done < all.size {
-    for fork in @spots[all[done]].forks { all.push_unique(fork) }
-    done += 1
+// Forks of forks needn't be followed. An ending that can be spelled from a fork can be spelled from
+// the spot that has that fork, so `add_detours` gives the spot those forks too.
+fn Target.with_forks(self, spots: [Size]) -> List<Size> {
+  var all = copy spots
+  for at in spots {
+    for fork in @spots[at].forks { all.push_unique(fork) }
   }
 
   all
