@@ -1,0 +1,73 @@
+#!/bin/sh
+# Runs the built program, $PROGRAM, through real pipes and on large inputs, in an empty folder.
+set -eu
+
+expect() {
+  [ "$2" = "$3" ] || { printf '%s: expected\n%s\nbut got\n%s\n' "$1" "$3" "$2"; exit 1; }
+}
+
+# Plans a sentence, and pipes the plan to run.
+round_trip() {
+  expect "$1" "$("$PROGRAM" plan "$1" "$2" | "$PROGRAM" run "$1" | sed -n 1p)" "$2"
+}
+
+repeat() { awk -v n="$1" -v text="$2" 'BEGIN { while (n-- > 0) printf "%s", text }'; }
+
+# A million presses: half of them add words, and the others undo all but the first.
+echo 'scan 2s page home { button "maji" button "Undo" undo }' > small.board
+awk 'BEGIN {
+  for (i = 0; i <= 500000; i++) print ++now "s"
+  for (i = 0; i < 500000; i++) print (now += 2) "s"
+}' > presses
+expect "a long session" "$("$PROGRAM" run small.board presses)" "maji
+1,000,001 presses, 1500001s of waiting"
+expect "a long trace" "$("$PROGRAM" run small.board presses --trace | grep -c button)" 1000001
+
+# About the longest sentence that fits in a command's argument.
+round_trip small.board "$(repeat 24000 'maji ')maji"
+
+# Ten thousand words, on a hundred temporary pages.
+awk 'BEGIN {
+  print "scan 1s delay 250ms page home {"
+  for (p = 0; p < 100; p++) print "button \"topic\" open topic" p
+  print "button \"-s\" ending \"1\" to \"s\" }"
+  for (p = 0; p < 100; p++) {
+    print "page topic" p " {"
+    for (g = 0; g < 10; g++) {
+      print "group \"row\" {"
+      for (w = 0; w < 10; w++) print "button \"w" p g w "\""
+      print "}"
+    }
+    print "}"
+  }
+}' > wide.board
+round_trip wide.board "$(repeat 20 'w9999 w000 w424s ')w1234"
+
+# Groups that nest far deeper than a stack could.
+{
+  echo 'scan 1s page home {'
+  repeat 200000 'group "g" { '
+  echo 'button "deep"'
+  repeat 200001 '} '
+} > deep.board
+round_trip deep.board deep
+
+# Any letter can be rubbed out here, so nothing is hopeless and the whole default budget is used.
+awk 'BEGIN {
+  print "scan 1s page home {"
+  for (c = 97; c <= 122; c++) printf "button \"%c\" suffix\n", c
+  printf "button \"rub out\" ending \"a\" to \"\""
+  for (c = 98; c <= 122; c++) printf " or \"%c\" to \"\"", c
+  print " }"
+}' > endless.board
+code=0
+"$PROGRAM" plan endless.board "?" > out 2> err || code=$?
+expect "an endless search" "$code $(cat out err)" \
+  "3 oneswitch: the budget ran out, but a larger --budget may find a way"
+
+# Lost output mustn't look like a sentence that can't be said.
+if [ -w /dev/full ]; then
+  code=0
+  "$PROGRAM" plan small.board maji > /dev/full 2> err || code=$?
+  expect "a full disk" "$code" 4
+fi
