@@ -105,3 +105,15 @@ test "a helper can trade waiting for presses, and limit either" with scenarios {
     expect run_command("plan b aa --max-presses=-1").exit_code == 2
   })
 }
+
+test "a button that takes endings away doesn't keep a long sentence from being found"
+    with scenarios {
+  with_boards(() => {
+    eraser = `button "plain" ending "s" to "" or "ing" to "" or "ed" to ""`
+    write_file("b", english.replace(`button "Spell"`, eraser + ` button "Spell"`))
+    sentence = "I want to go to school tomorrow with my friends"
+    planned = run_command("plan b '{sentence}' --budget 100000").stdout
+    expect planned.ends_with("# The budget ran out, so there may be an easier way.\n")
+    expect run_command("run b", input: planned).stdout.lines()[0] == sentence
+  })
+}

@@ -16,9 +16,14 @@ fn fulfills(board: Board, request: Request, printed: Str) -> Bool {
 pub fn propose(board: Board, request: Request) -> Text {
   claim if succeeds { fulfills(board, request, result) }
 
-  presses = search.find_presses(board, request)
-  var printed = report.listing(board, presses)
-  for line in report.outcome(session.replay(board, presses)).lines() { printed.add("# {line}\n") }
+  found = search.find_way(board, request)
+  var printed = report.listing(board, found.presses)
+  outcome = report.outcome(session.replay(board, found.presses))
+  for line in outcome.lines() { printed.add("# {line}\n") }
+  if not found.is_easiest {
+    printed.add("# The budget ran out, so there may be an easier way.\n")
+  }
+
   if not fulfills(board, request, printed) { panic("the search's presses didn't pass replay") }
   printed
 }

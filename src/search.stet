@@ -3,7 +3,11 @@
 // After any button, scanning starts at the top of a page, so what can follow depends only on the
 // words and the view. Undo leads back to words and a view that were reached with less effort, so
 // it's never tried.
-import ./board { Board, Choice, View }
+//
+// If endings can shorten a word, there may be endless ways to stray from the sentence and come
+// back. So the search is made in passes, each of which lets the words stray further, and a way from
+// an early pass is there to fall back on when the budget runs out.
+import ./board { Board, Choice, PageId, View }
 import ./routes { Route }
 import ./scanning { Millis }
 import ./session { Effort }
@@ -44,6 +48,9 @@ fn Request.limit_used(self, effort: Effort) -> Int {
   }
 }
 
+// `is_easiest` is false if the budget ran out before every easier way had been ruled out.
+pub data Found { presses: List<Millis>, is_easiest: Bool }
+
 // Why the search ended without a way. Only `out_of_budget` leaves open whether there is one.
 pub type Reason = impossible | over_limits | out_of_budget
 
@@ -56,16 +63,22 @@ data State { draft: Draft, view: View }
 type Way { state: State, effort: Effort, rank: (Int, Int), last: (Size, Size)? }
 type Visit { view: View, effort: Effort, last: (Size, Size)? }
 
+type Pass {
+  max_stray: Int,
+  queue: Heap<Way> = Heap(),
+  visits: List<Visit> = [],
+  visited: Map<State, Int> = Map(),  // the lowest `limit_used` of each state's visits
+  has_met_limit: Bool = false,
+  has_met_max_stray: Bool = false,
+}
+
 type Search {
   request: Request,
   target: Target,
   routes: List<List<Route>>,  // for each page
   steps_left: Int,
-  queue: Heap<Way> = Heap(),
-  visits: List<Visit> = [],
-  visited: Map<State, Int> = Map(),  // the lowest `limit_used` of each state's visits
   reached: Size = 0,
-  has_met_limit: Bool = false,
+  pass: Pass = Pass { max_stray: 0 },
 }
 
 fn is_easier(a: Way, b: Way) -> Bool { a.rank < b.rank }
@@ -74,8 +87,7 @@ fn change_of(choice: Choice) -> Change? {
   if choice is :button(button) and button.action is :act(change, _) { change } else { none }
 }
 
-// Returns the times of the presses.
-pub fn find_presses(board: Board, request: Request) -> List<Millis> {
+pub fn find_way(board: Board, request: Request) -> Found {
   all_routes = board.pages.map(page => routes.routes_on(board, page))
   changes = all_routes.flat_map(on_page => on_page.filter_map(route => change_of(route.choice)))
   var search = Search {
@@ -85,36 +97,51 @@ pub fn find_presses(board: Board, request: Request) -> List<Millis> {
     steps_left: request.budget,
   }
 
-  start = State { draft: Draft {}, view: View { page: board.start } }
-  search.offer(start, Effort {}, none)
-  while search.queue.pop(is_easier) is some(way) {
-    if search.has_done_better(way.state, way.effort) { continue }
-    search.visit(way)
-    if search.target.is_said(way.state.draft) { return search.presses_to_latest_visit() }
-    search.try_buttons(way)
+  var best: List<Millis>? = none
+  loop {
+    best = search.run_pass(board.start) catch failure {
+      return Found { presses: best else fail failure, is_easiest: false }
+    }
+
+    if not search.pass.has_met_max_stray { break }
+    search.pass = Pass { max_stray: 2 * search.pass.max_stray + 1 }
   }
 
-  reason: Reason = if search.has_met_limit { :over_limits } else { :impossible }
-  fail NotFound { reason, reached: search.reached }
+  reason: Reason = if search.pass.has_met_limit { :over_limits } else { :impossible }
+  Found { presses: best else fail NotFound { reason, reached: search.reached }, is_easiest: true }
+}
+
+// Returns the presses of the easiest way that this pass allows. Fails if the budget runs out.
+fn Search.run_pass(edit self, start: PageId) -> List<Millis>? {
+  @offer(State { draft: Draft {}, view: View { page: start } }, Effort {}, none)
+  loop {
+    way = try @pass.queue.pop(is_easier)
+    if @has_done_better(way.state, way.effort) { continue }
+    @visit(way)
+    if @target.is_said(way.state.draft) { return @presses_to_latest_visit() }
+    @try_buttons(way)
+  }
 }
 
 // Visits are made in order of rank, so any earlier one was at least as easy.
 fn Search.has_done_better(self, state: State, effort: Effort) -> Bool {
-  @visited.get(state) is some(used) and used <= @request.limit_used(effort)
+  @pass.visited.get(state) is some(used) and used <= @request.limit_used(effort)
 }
 
 fn Search.offer(edit self, take state: State, effort: Effort, last: (Size, Size)?) {
   if @has_done_better(state, effort) { return }
-  if @request.allows(effort) {
-    @queue.push(Way { state, effort, rank: @request.rank(effort), last }, is_easier)
+  if not @request.allows(effort) {
+    @pass.has_met_limit = true
+  } else if state.draft.stray.size > @pass.max_stray {
+    @pass.has_met_max_stray = true
   } else {
-    @has_met_limit = true
+    @pass.queue.push(Way { state, effort, rank: @request.rank(effort), last }, is_easier)
   }
 }
 
 fn Search.visit(edit self, way: Way) {
-  @visited[way.state] = @request.limit_used(way.effort)
-  @visits.push(Visit { view: way.state.view, effort: way.effort, last: way.last })
+  @pass.visited[way.state] = @request.limit_used(way.effort)
+  @pass.visits.push(Visit { view: way.state.view, effort: way.effort, last: way.last })
   @reached = max(@reached, way.state.draft.matched)
 }
 
@@ -135,14 +162,14 @@ fn Search.try_buttons(edit self, way: Way) {
     draft = @target.after(way.state.draft, change) else continue
     state = State { draft, view: way.state.view.after(move) }
     effort = way.effort.plus(route.effort)
-    @offer(state, effort, (@visits.size - 1, at))
+    @offer(state, effort, (@pass.visits.size - 1, at))
   }
 }
 
 fn Search.presses_to_latest_visit(self) -> List<Millis> {
-  var buttons = List<List<Millis>>(), at = @visits.size - 1
-  while @visits[at].last is some((earlier, route)) {
-    from = @visits[earlier]
+  var buttons = List<List<Millis>>(), at = @pass.visits.size - 1
+  while @pass.visits[at].last is some((earlier, route)) {
+    from = @pass.visits[earlier]
     on_page = @routes[Int(from.view.showing())]
     buttons.push(routes.presses_along(on_page, route, from.effort.waiting))
     at = earlier

@@ -4,6 +4,12 @@ import ./session { Session, replay }
 // Each press takes 1s, and another 2s for each choice that it lets pass.
 fn board_of(pages: Str) -> Board { parse_board("scan 2s {pages}") }
 
+fn find_presses(board: Board, request: Request) -> List<Millis> {
+  found = find_way(board, request)
+  expect found.is_easiest
+  found.presses
+}
+
 fn find(pages: Str, sentence: Str, budget: Budget = 10_000) -> List<Millis> {
   find_presses(board_of(pages), Request { sentence, budget })
 }
@@ -48,6 +54,14 @@ test "a sentence that can't be said is told apart from a budget that's too small
 test "the budget ends a search that could stray for ever" {
   pages = `page home { button "s" suffix button "one" ending "s" to "" }`
   expect find(pages, "x") fails NotFound { reason: :out_of_budget, .. }
+}
+
+test "if the budget runs out, a way that strays less is given, but not called the easiest" {
+  detour = board_of(`page p { button "cups" button "-" ending "s" to "" button "x" button "cup" }`)
+  request = Request { sentence: "cup", budget: 5 }
+  expect find_way(detour, request) == Found { presses: [7000], is_easiest: false }
+  expect find_way(detour, Request { ..request, budget: 100 })
+    == Found { presses: [1000, 4000], is_easiest: true }
 }
 
 table Words | source: Str {
