@@ -23,6 +23,8 @@ spec fn fits(history: [Reversal], size: Int) -> Bool {
 pub fn Message.new(start: PageId) -> Message { Message { view: View { page: start } } }
 
 pub fn Message.act(edit self, change: Change, move: Move) {
+  claim @view == (old @view).after(move)
+
   splice = change.splice(@words, @is_open)
   kept = @words.size - splice.dropped
   removed = @words.split_off(kept)
