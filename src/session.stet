@@ -65,12 +65,7 @@ pub fn replay(board: Board, presses: [Millis]) -> Session {
   claim result.effort.waiting == (presses.last() else 0)
 
   var session = Session.new(board)
-  for done, time in presses {
-    invariant session.effort.presses == done
-    invariant session.effort.waiting == (presses[..done].last() else 0)
-
-    _ = session.press(board, time)
-  }
+  for time in presses { _ = session.press(board, time) }
 
   session
 }
