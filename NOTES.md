@@ -21,3 +21,18 @@
    search gave up or overlooked something.
 6. The effort that's reported is the effort that the presses take, and a plan stays within the
    limits that I gave.
+
+## Other rules
+- Waiting is all the time from the start to the last press, including the person's delay.
+- A highlight includes its first millisecond, and not the first of the next one.
+- Two presses may have the same time. With no delay, both select something.
+- Undo takes back the latest button even if that changed nothing. Selecting a group isn't undone,
+  and with nothing to take back, undo does nothing.
+- An ending that doesn't fit leaves the words alone, but the button's page action still happens.
+- An ending that's swapped for `""` doesn't fit if it's the whole word.
+- A sentence has to match byte for byte, so capitals, spaces, kinds of apostrophe and the way that
+  an accent is encoded all count.
+- Times are whole milliseconds, and finer ones are refused. `scan` is from 1ms to 3600s, and `delay`
+  is at most 3600s.
+- A board's text can't have control characters, and its words have single spaces between them.
+- While the words stray from the sentence, each stray byte adds a step to the cost of trying a button.

@@ -1,4 +1,123 @@
 # oneswitch
 
-A language for one-switch communication boards, and a command that counts the effort behind each
-sentence. SPEC.md has the brief, and NOTES.md the rules.
+A language for communication boards that people use with one switch, as a highlight moves past the
+choices. The command replays timed presses and prints what they say. It also finds presses that say
+a given sentence, so a helper can see what that sentence costs on a board.
+
+Build it with `stet release -o out/oneswitch`. boards/ has a Swahili and an English board to start
+from.
+
+## Running presses
+
+Presses are times from the start, such as `1.5s` or `1500ms`, in order, in a file or on standard
+input. `--trace` shows what each one did.
+
+    $ echo 0.5s 1s 1.5s 2s 2.5s 4s 4.5s 5s | out/oneswitch run boards/swahili.board
+    ninataka maji
+    8 presses, 5s of waiting
+
+## Planning a sentence
+
+    $ out/oneswitch plan boards/swahili.board sitaki
+    0.8s     # group  Nafsi
+    5.6s     # button si           page vitenzi    "si"
+    6.4s     # group  Hisia
+    7.2s     # button taka         page mwanzo     "sitaka"
+    11s      # group  Mwisho
+    11.8s    # button -i           page mwanzo     "sitaki"
+    # sitaki
+    # 6 presses, 11.8s of waiting
+
+Each press is aimed at the middle of its highlight, plus the person's delay. A plan is itself a list
+of presses:
+
+    $ out/oneswitch plan boards/english.board "I am making tea." | out/oneswitch run boards/english.board
+    I am making tea.
+    14 presses, 35.6s of waiting
+
+| Option | What it does |
+|-|-|
+| `--least presses` | Finds the fewest presses. The default is the least waiting. |
+| `--max-presses 12`, `--max-waiting 45s` | Limits the person's effort. |
+| `--budget 5000000` | Limits the search's steps, of which trying a button is one. On the hardest boards that were tried, this default took up to 3 seconds and 600 MB. |
+
+The plan is the easiest of all that are aimed in that way, unless its last line says that the budget
+ran out. That mostly happens on boards with a button that takes endings away.
+
+| Exit code | Meaning |
+|-|-|
+| 1 | The board can't say the sentence, or not within the limits on effort. |
+| 2 | There's a mistake in the board, the presses or the command line. |
+| 3 | The budget ran out with no way found. There may still be one. |
+| 4 | The output couldn't be written. |
+
+## Writing a board
+
+    scan 1s        # how long each choice is highlighted
+    delay 300ms    # how long the person takes to press (0s if it's left out)
+    rounds 2       # how often a group is scanned before it's left (2 if it's left out)
+
+    page mwanzo {  # The person starts on the first page.
+      group "Nafsi" {
+        button "ni" prefix open wakati
+        button "tu" prefix open wakati
+      }
+      button "soma"
+      button "-e" ending "a" to "e"
+      button "Tendua" undo
+    }
+
+    page wakati {
+      button "sasa" prefix "na"
+      button "baadaye" prefix "ta"
+      button "Tendua" undo
+    }
+
+The highlight goes round a page's choices in order. Selecting a group starts a scan of its choices,
+which may be groups too. After a button, or a group's last round, scanning starts again at the top
+of the page. A press selects what was highlighted one `delay` earlier.
+
+A button with no action adds its label as a word. Otherwise it has `undo` alone, or a word action, a
+page action, or one of each in that order.
+
+| Word action | What it does |
+|-|-|
+| `word "maji"` | Adds a word or a phrase, after a space. |
+| `prefix "ni"` | The same, but the next word or prefix joins it with no space. Use it for letters too. |
+| `suffix "ni"` | Joins the last word, and finishes it. Use it for punctuation too. |
+| `ending "y" to "ies" or "" to "s"` | Swaps the first of these endings that fits, and finishes the word. `""` always fits. |
+| `space` | Finishes a word that's made of prefixes. |
+
+`word`, `prefix` and `suffix` use the label if they have no text. Inside quotes, write `\"` for a
+quote and `\\` for a backslash.
+
+| Page action | What it does |
+|-|-|
+| `go herufi` | Changes to that page. |
+| `open wakati` | Shows that page as a temporary one, in place of any other temporary page. |
+| `close`, or no page action | Closes a temporary page, and so goes back to the page that it covered. |
+| `stay` | Keeps a temporary page open. |
+
+`undo` takes back the latest button's words and its change of page, and can be repeated back to the
+start.
+
+## What's proved, checked and tested
+
+**Proved,** for every call that returns:
+- The position that a press selects is where a highlight that moves once each step was, one delay
+  earlier. A press selects nothing only if it comes within the delay. Looking that position up in
+  the right page or group is only tested.
+- A press that's aimed at a position selects it even if it's early or late by less than half a
+  step, counted from the start of that scan.
+- Any button's action followed by an undo leaves the words, the page and the undo history exactly as
+  they were. That an undo button calls this undo is only tested.
+- Of the page actions, only `go` changes the page that a temporary page returns to.
+- A replay's effort is its number of presses and the time of the last one.
+
+**Checked on every call:** before a plan is printed, its text is read back and replayed, and has to
+say exactly the sentence within the limits. It's proved that no plan is returned without that check.
+
+**Only tested:** reading boards and times, building words, and the printed text. So is the search's
+finding the easiest way whenever there is one, which is compared with trying every run of up to five
+presses on small generated boards. Scanning is also compared with a millisecond-by-millisecond film
+of the screen, and test/run.sh tries a million presses, a 120 KB sentence and a 10,000-word board.
