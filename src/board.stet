@@ -33,8 +33,14 @@ pub data View { page: PageId, temporary: PageId? = none }
 pub fn View.showing(self) -> PageId { @temporary else @page }
 
 pub fn View.after(self, move: Move) -> View {
-  // Only `go` changes the page that a temporary page returns to.
-  claim if move is not :go(_) { result.page == @page }
+  // Only `go` changes the page that a temporary page returns to, and it always does.
+  claim result.page == if move is :go(page) { page } else { @page }
+  claim result.temporary == match move {
+    :close | :go(_) => none
+    :stay => @temporary
+    :open(page) => page
+  }
+
   claim result.showing() == match move {
     :close => @page
     :stay => @showing()
@@ -47,4 +53,17 @@ pub fn View.after(self, move: Move) -> View {
     :go(page) => View { page }
     :open(temporary) => View { page: @page, temporary }
   }
+}
+
+// A temporary page never loses the person's place. They go to a page, and then open, keep and close
+// any number of temporary pages. When the last one closes, they see the page that they went to.
+pub fn keeps_the_place(before: View, place: PageId, moves: [Move]) -> Bool {
+  require moves.all(move => move is not :go(_))
+
+  claim result
+
+  var view = before.after(:go(place))
+  for move in moves { view = view.after(move) }
+
+  view.after(:close).showing() == place
 }
