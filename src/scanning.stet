@@ -19,10 +19,10 @@ pub data Timing {
 // A choice of the group that's being scanned, or else of the page, counted from 0.
 pub data Highlight { is_in_group: Bool, position: Size }
 
-spec data Light { is_in_group: Bool, position: Int, rounds_done: Int }
+pub spec data Light { is_in_group: Bool, position: Int, rounds_done: Int }
 
 // The highlight as the person sees it, one move at a time.
-spec fn light_after(moves: Int, rounds: Int, group_size: Int, page_size: Int) -> Light {
+pub spec fn light_after(moves: Int, rounds: Int, group_size: Int, page_size: Int) -> Light {
   if moves <= 0 {
     return Light { is_in_group: group_size > 0, position: 0, rounds_done: 0 }
   }

@@ -1,7 +1,7 @@
 // Runs timed presses on a board.
-import ./board { Board, Choice, GroupId }
+import ./board { Board, Choice, GroupId, View }
 import ./message { Message }
-import ./scanning { Millis }
+import ./scanning { Millis, light_after }
 
 // All the time up to the last press is spent waiting for the highlight or reacting to it.
 pub data Effort { presses: Int = 0, waiting: Millis = 0 }
@@ -18,7 +18,24 @@ pub type Session {
   group: GroupId? = none,  // where scanning started, or none for the top of the page
 }
 
-pub fn Session.new(board: Board) -> Session { Session { message: Message.new(board.start) } }
+pub fn Session.new(board: Board) -> Session {
+  // The person starts with no words, and with a scan of the first page.
+  claim result.message.words.is_empty() and result.message.view == View { page: board.start }
+  claim result.scan_start == 0 and result.group is none
+
+  Session { message: Message.new(board.start) }
+}
+
+// The choice that's highlighted at a moment of the current scan. It indexes the board itself, so
+// that it shares no lookup with the code.
+spec fn Session.highlighted(self, board: Board, moment: Int) -> Choice? {
+  view = @message.view
+  on_page = (try board.pages.get(Int(view.temporary else view.page))).choices
+  in_group: [Choice] = if @group is some(id) { (try board.groups.get(Int(id))).choices } else { [] }
+  moves = (moment - @scan_start) / board.timing.step
+  light = light_after(moves, board.timing.rounds, in_group.size, on_page.size)
+  if light.is_in_group { in_group.get(light.position) } else { on_page.get(light.position) }
+}
 
 // Returns the choice that the person was reacting to, if they pressed at this time.
 fn Session.choice_at(self, board: Board, time: Millis) -> read Choice? {
@@ -35,7 +52,20 @@ pub fn Session.press(edit self, board: Board, time: Millis) -> Choice? {
   require time >= @effort.waiting
 
   claim @effort.presses == old @effort.presses + 1 and @effort.waiting == time
+  claim @too_soon == old @too_soon + if result is none { 1 } else { 0 }
+
+  // A press selects what was highlighted one delay earlier, if this scan had begun by then.
   claim (result is none) == (time - old @scan_start < board.timing.delay)
+  claim if result is not none {
+    result == (old self).highlighted(board, time - board.timing.delay)
+  }
+
+  // Scanning starts again in a selected group, or at the top of the page after a button.
+  claim match result {
+    none => @scan_start == old @scan_start and @group == old @group
+    some(:group(selected)) => @scan_start == time and @group == selected
+    some(:button(_)) => @scan_start == time and @group is none
+  }
 
   // Only a button changes the words or the page.
   claim if result is not some(:button(_)) { identical(@message, old @message) }
