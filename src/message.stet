@@ -43,6 +43,19 @@ pub fn Message.undo(edit self) {
   @view = latest.view
 }
 
+// What `act` and `undo` make of a message, for claims, which can't make a call that edits.
+pub fn Message.acted(self, change: Change, move: Move) -> Message {
+  var message = copy self
+  message.act(change, move)
+  message
+}
+
+pub fn Message.undone(self) -> Message {
+  var message = copy self
+  message.undo()
+  message
+}
+
 // Undo restores the words, the page and the history itself, so it also holds for any number of
 // buttons followed by as many undos.
 pub fn undo_restores_everything(before: Message, change: Change, move: Move) -> ProofOnly<Bool> {

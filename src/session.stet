@@ -70,6 +70,14 @@ pub fn Session.press(edit self, board: Board, time: Millis) -> Choice? {
   // Only a button changes the words or the page.
   claim if result is not some(:button(_)) { identical(@message, old @message) }
 
+  // A button does what the board says that it does.
+  claim if result is some(:button(button)) {
+    match button.action {
+      :act(change, move) => identical(@message, (old @message).acted(change, move))
+      :undo => identical(@message, (old @message).undone())
+    }
+  }
+
   @effort = Effort { presses: @effort.presses + 1, waiting: time }
   choice = @choice_at(board, time) else {
     @too_soon += 1
@@ -94,8 +102,40 @@ pub fn replay(board: Board, presses: [Millis]) -> Session {
   claim result.effort.presses == presses.size
   claim result.effort.waiting == (presses.last() else 0)
 
+  // Every press is made once, in order, at its own time.
+  claim before Session.press(_, _, time) { presses.get(Session.press.calls.size) == time }
+  claim Session.press.calls.size == presses.size
+
   var session = Session.new(board)
   for time in presses { _ = session.press(board, time) }
 
   session
+}
+
+// In any session, an undo button gives back the very message that stood before the latest button
+// that's still to be undone, whatever groups and too-soon presses came between. Once they've all
+// been undone, it leaves the message as it was at the start.
+pub fn undo_goes_back(board: Board, presses: [Millis]) -> Bool {
+  claim result
+
+  var session = Session.new(board), copies = List<Message>()
+  start = session.message
+  for time in presses {
+    invariant start.undone() == start
+    invariant every at in 0..copies.size {
+      copies[at] == (copies.get(at + 1) else session.message).undone()
+    }
+
+    invariant (copies.first() else session.message) == start
+
+    before = copy session.message
+    some(:button(button)) = session.press(board, time) else continue
+    if button.action is not :undo {
+      copies.push(before)
+    } else if session.message != (copies.pop() else start) {
+      return false
+    }
+  }
+
+  true
 }

@@ -40,6 +40,14 @@ test "undo goes back through a temporary page to the start" {
   expect replay(parsed, [4, 8, 12, 36, 50, 74]).message == Message.new(parsed.start)
 }
 
+test "undo passes over a group that was left unused, and a press that came too soon" {
+  parsed = parse_board(source)
+  presses: List<Millis> = [14, 28, 29, 32, 32 + 64]  // soma, soma, too soon, Who and Undo
+  undone = replay(parsed, presses)
+  expect undone.too_soon == 1 and undone.message == replay(parsed, [14]).message
+  expect undo_goes_back(parsed, presses)
+}
+
 // Plays the screen a millisecond at a time and films it. A press looks its choice up in the film.
 fn filmed_selections(board: Board, presses: [Millis]) -> List<Choice?> {
   var message = Message.new(board.start), selections = List<Choice?>(), now = 0
