@@ -1,6 +1,6 @@
 // What the person has said so far and which page they see, with the history that undo needs.
 import ./board { Move, PageId, View }
-import ./words { Change }
+import ./words { Change, is_well_formed }
 
 // How to take back one button. It holds only the bytes that the button removed, since a copy of
 // all the words for each button would make a long session's memory quadratic.
@@ -12,12 +12,16 @@ pub type Message {
   pub readonly view: View,
   history: List<Reversal> = [],
 }
-  claim fits(@history, @words.size)
+  claim is_well_formed(@words)
+  claim can_be_undone(@history, @words)
 
-// Whether each reversal, from the latest back, has as many bytes as it means to keep.
-spec fn fits(history: [Reversal], size: Int) -> Bool {
+// Whether each reversal, from the latest back, has the bytes that it means to keep, and leaves
+// well-formed words.
+spec fn can_be_undone(history: [Reversal], words: [u8]) -> Bool {
   latest = history.last() else return true
-  latest.kept <= size and fits(history[..history.size - 1], latest.kept + latest.removed.size)
+  if latest.kept > words.size { return false }
+  earlier = words[..latest.kept] + latest.removed
+  is_well_formed(earlier) and can_be_undone(history[..history.size - 1], earlier)
 }
 
 pub fn Message.new(start: PageId) -> Message { Message { view: View { page: start } } }
@@ -67,10 +71,18 @@ pub fn undo_restores_everything(before: Message, change: Change, move: Move) -> 
   proof_only(identical(message, before))
 }
 
-pub fn Message.speech(self) -> Str { @speech_from(0) }
+pub fn Message.speech(self) -> Str {
+  claim never panics
+  claim result.bytes == @words
+
+  @speech_from(0)
+}
 
 // Returns the end of the speech, without going through all of it.
 pub fn Message.recent_speech(self, max_bytes: Size) -> Str {
+  claim never panics
+  claim result.size <= max_bytes and @words.ends_with(result)
+
   var start = max(@words.size - max_bytes, 0)
   while @words.get(start) is some(0x80..=0xbf) { start += 1 }  // These continue a character.
   @speech_from(start)

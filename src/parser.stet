@@ -3,7 +3,7 @@ import scan { Scanner }
 import ./board { Action, Board, Button, Choice, Choices, Group, GroupId, Move, Page, PageId }
 import ./scanning { Delay, Rounds, Step, Timing }
 import ./times { next_time, next_word }
-import ./words { Change, Ending }
+import ./words { Change, Ending, Phrase, WordPart }
 
 // A page gets its id when it's first named, which may be before it's defined.
 type NamedPage { id: PageId, named_at: Size, choices: Choices? = none }
@@ -180,27 +180,22 @@ fn Parser.label(edit self) -> Text {
   label
 }
 
-fn Parser.ending(edit self) -> Text {
+fn Parser.ending(edit self) -> WordPart {
   (ending, start) = @quoted()
-  if ending.has(' ') {
-    fail @scanner.error_at(start, "an ending can't have a space")
-  }
-
-  ending
+  WordPart.of(ending) else fail @scanner.error_at(start, "an ending can't have a space")
 }
 
-fn Parser.words_or_label(edit self, label: Str, label_start: Size) -> Text {
+fn Parser.words_or_label(edit self, label: Str, label_start: Size) -> Phrase {
   if @scanner.skip_to_token() != '"' { return @checked_words(label, label_start) }
   (text, start) = @quoted()
   @checked_words(text, start)
 }
 
-fn Parser.checked_words(self, text: Str, start: Size) -> Text {
-  if text.split(' ').any(word => word.is_empty()) {
-    fail @scanner.error_at(start, "expected words with single spaces between them, and none around")
-  }
-
-  text
+fn Parser.checked_words(self, text: Str, start: Size) -> Phrase {
+  Phrase.of(text) else fail @scanner.error_at(
+    start,
+    "expected words with single spaces between them, and none around",
+  )
 }
 
 // Returns the text between quotes, and where the first quote is.

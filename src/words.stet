@@ -2,15 +2,41 @@
 //
 // After a prefix the last word is *open*: the next word or prefix joins it with no space.
 
-pub data Ending { from: Text, to: Text }
+// Some words, with single spaces between them and none around.
+pub type Phrase = Text where not it.is_empty() and has_single_spaces(it)
+
+// A part of one word, which may be empty.
+pub type WordPart = Text where not it.has(' ')
+
+pub data Ending { from: WordPart, to: WordPart }
 
 pub type Change =
   | nothing
-  | word(Text)
-  | prefix(Text)
-  | suffix(Text)           // joins the last word, even if that's finished
+  | word(Phrase)
+  | prefix(Phrase)
+  | suffix(Phrase)         // joins the last word, even if that's finished
   | endings(List<Ending>)  // swaps the first of these that the words end with
   | space                  // finishes an open word
+
+// Every space stands between two bytes that aren't spaces.
+pub spec fn is_single_spaced(words: [u8]) -> Bool {
+  every at in 0..words.size {
+    if words[at] == ' ' { 0 < at < words.size - 1 and words[at + 1] != ' ' }
+  }
+}
+
+// What the words always are: whole characters, with single spaces between words.
+pub spec fn is_well_formed(words: [u8]) -> Bool { is_utf8(words) and is_single_spaced(words) }
+
+fn has_single_spaces(text: Str) -> Bool {
+  claim result == is_single_spaced(text)
+
+  for at, byte in text.bytes {
+    if byte == ' ' and (at == 0 or at == text.size - 1 or text[at + 1] == ' ') { return false }
+  }
+
+  true
+}
 
 // An ending may be taken away, but not if it's the whole word, which would leave a stray space.
 fn Ending.fits(self, words: [u8]) -> Bool {
@@ -25,6 +51,12 @@ pub data Splice { dropped: Size = 0, added: List<u8> = [], is_open: Bool }
 // `words` may be just a tail that's longer than any ending.
 pub fn Change.splice(self, words: [u8], is_open: Bool) -> Splice {
   claim result.dropped <= words.size
+  claim if is_well_formed(words) {
+    is_well_formed(words[..words.size - result.dropped] + result.added)
+  }
+
+  // No button takes anything from an earlier word.
+  claim not words[words.size - result.dropped..].has(' ')
 
   gap = if is_open or words.is_empty() { "" } else { " " }
   match self {
