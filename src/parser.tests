@@ -1,3 +1,5 @@
+import ./sketches { PageName, Sketch }
+
 const sample = """
   scan 1.5s delay 300ms rounds 3  # Amina's settings
   page home \{
@@ -92,4 +94,46 @@ test "a damaged board is read or refused, without a panic" (position: u16, new_b
   at = Int(position) % damaged.size
   if new_byte is some(byte) { damaged[at] = byte } else { damaged.truncate(at) }
   _ = mistake(damaged.utf8_lossy())
+}
+
+fn written_choices(board: Board, choices: [Choice]) -> Text {
+  listed = choices.map(choice => match choice {
+    :group(id) =>
+      "group \"{board.group(id).label}\" {written_choices(board, board.group(id).choices)}"
+    :button(button) => "button \"{button.label}\" {written_action(board, button.action)}"
+  })
+
+  "\{ {listed.join(" ")} }"
+}
+
+fn written_action(board: Board, action: Action) -> Text {
+  :act(change, move) = action else return "undo"
+  words = match change {
+    :nothing => ""
+    :word(text) => "word \"{text}\" "
+    :prefix(text) => "prefix \"{text}\" "
+    :suffix(text) => "suffix \"{text}\" "
+    :endings(swaps) => {
+      listed = swaps.map(swap => "\"{swap.from}\" to \"{swap.to}\"").join(" or ")
+      "ending {listed} "
+    }
+    :space => "space "
+  }
+
+  words + match move {
+    :close => "close"
+    :stay => "stay"
+    :go(id) => "go {board.page(id).name}"
+    :open(id) => "open {board.page(id).name}"
+  }
+}
+
+test "a board is written back as it was read, in whatever order its pages are named" (
+  sketch: Sketch,
+) {
+  parsed = parse_board(sketch.source())
+  expect parsed.timing == Timing { step: sketch.step, delay: sketch.delay, rounds: sketch.rounds }
+  expect parsed.page(parsed.start).name == "home"
+  written = parsed.pages.map(page => "page {page.name} {written_choices(parsed, page.choices)}")
+  expect written.sorted() == PageName.all.map(page => sketch.page_source(page))
 }

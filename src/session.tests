@@ -1,5 +1,6 @@
 import ./board { PageId }
 import ./parser { parse_board }
+import ./sketches { Sketch }
 
 const source = """
   scan 10ms delay 4ms rounds 2
@@ -105,4 +106,18 @@ test "presses select what a film of the screen shows" (
   for gap in gaps { presses.push((presses.last() else 0) + gap) }
   for time in presses { selections.push(session.press(parsed, time)) }
   expect selections == filmed_selections(parsed, presses)
+}
+
+test "a replay agrees with the film on any board" (sketch: Sketch, gaps: List<Few>) {
+  parsed = parse_board(sketch.source())
+  var presses = List<Millis>()
+  for gap in gaps { presses.push((presses.last() else 0) + gap - 1) }
+
+  var filmed = Message.new(parsed.start)
+  for selection in filmed_selections(parsed, presses) {
+    some(:button(button)) = selection else continue
+    if button.action is :act(change, move) { filmed.act(change, move) } else { filmed.undo() }
+  }
+
+  expect replay(parsed, presses).message == filmed
 }
