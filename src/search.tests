@@ -1,5 +1,6 @@
 import ./parser { parse_board }
 import ./session { Session, replay }
+import ./sketches { Sketch, most_choices }
 
 // Each press takes 1s, and another 2s for each choice that it lets pass.
 fn board_of(pages: Str) -> Board { parse_board("scan 2s {pages}") }
@@ -36,6 +37,21 @@ test "a slower start is kept if only it can finish within the limit on presses" 
     reason: :over_limits,
     ..,
   }
+}
+
+test "a start with more presses is kept if only it can finish within the limit on waiting" {
+  five =
+    board_of(`page home { button "ni" prefix button "na" button "x" button "y" button "nina" }`)
+  request = Request { sentence: "nina x", budget: 100, least: :presses, max_waiting: 14_000 }
+  expect find_presses(five, request) == [9000, 14_000]
+  expect find_presses(five, Request { ..request, max_waiting: 13_999 }) == [1000, 4000, 9000]
+}
+
+test "a way may leave the sentence in the middle of a character, and come back by a deep button" {
+  deep = `group "a" { group "b" { group "c" { button "-" ending "ū" to "ũ" } } }`
+  pages = "page p \{ button \"mūndū\" {deep} }"
+  expect find(pages, "mūndũ") == [1000, 4000, 5000, 6000, 7000]
+  expect find(pages, "mũndũ") fails NotFound { reason: :impossible, .. }
 }
 
 test "a way may go through other pages, and through words that aren't in the sentence" {
@@ -152,6 +168,125 @@ test "within limits, the search finds exactly the best way, or says that there's
       expect found.message.speech() == sentence and found.effort == effort
     } else {
       expect find_presses(small, request) fails NotFound { reason: :over_limits, .. }
+    }
+  }
+}
+
+// How long to wait for the middle of a highlight, worked out without `aim`.
+fn wait_for(sketch: Sketch, position: Int) -> Millis {
+  sketch.delay + (2 * position + 1) * sketch.step / 2
+}
+
+// `efforts` has the least waiting with which each sentence can be said, for each number of presses
+// up to `depth`.
+data Survey { depth: Int, efforts: Map<Text, List<Effort>> }
+
+// Tries every highlight in real sessions, a press at a time, for as long as there are few of them.
+// Where two show the same words and screen, the quicker goes on, so this gets much further than
+// `try_everything`.
+fn survey_of(sketch: Sketch, board: Board) -> Survey {
+  var efforts = Map<Text, List<Effort>>(), sessions: List<Session> = [Session.new(board)], depth = 0
+  loop {
+    for current in sessions {
+      efforts.get_or_insert(current.message.speech(), []).push(current.effort)
+    }
+
+    if depth == 12 or sessions.size > 40 { return Survey { depth, efforts } }
+    var quickest = Map<(Text, Bool, View, Text), Session>()
+    for current in sessions {
+      for position in 0..=most_choices {
+        var next = copy current
+        choice = next.press(board, current.effort.waiting + wait_for(sketch, position))
+        group = if choice is some(:group(id)) { "{Int(id)}" } else { "" }
+        screen = (Text(next.message.speech()), next.message.is_open, next.message.view, group)
+        if quickest.get(screen) is some(rival) and rival.effort.waiting <= next.effort.waiting {
+          continue
+        }
+
+        quickest[screen] = next
+      }
+    }
+
+    sessions = quickest.values()
+    depth += 1
+  }
+}
+
+// Some of the sentences that were said, each with a few that differ from it by a letter.
+fn Survey.sentences(self, sketch: Sketch) -> List<Text> {
+  (first, second) = (sketch.alphabet.first, sketch.alphabet.second)
+  said = @efforts.keys()
+  var sentences = List<Text>()
+  for chunk in said.chunks(said.size.ceil_div(12)) {
+    sentence = chunk[chunk.size - 1]
+    sentences.extend([sentence, sentence + first, sentence.trim_suffix(first) + second])
+  }
+
+  sentences
+}
+
+fn in_order_of(least: Measure, effort: Effort) -> (Int, Int) {
+  if least is :waiting {
+    (effort.waiting, effort.presses)
+  } else {
+    (effort.presses, effort.waiting)
+  }
+}
+
+fn Survey.easiest(self, request: Request) -> Effort? {
+  allowed = (try @efforts.get(request.sentence)).filter(effort => {
+    effort.presses <= (request.max_presses else effort.presses)
+      and effort.waiting <= (request.max_waiting else effort.waiting)
+  })
+
+  allowed.min_by(effort => in_order_of(request.least, effort))
+}
+
+type SmallBudget = Int where 0 <= it <= 400
+type SparePresses = Int where 0 <= it <= 2
+type ShortWait = Int where 0 <= it <= 60  // in milliseconds, as a sketch's times are
+
+test "with nested groups and any script, the search finds exactly the best way, or none" (
+  sketch: Sketch,
+  least: Measure,
+  spare_presses: SparePresses,
+  max_waiting: ShortWait?,
+) {
+  parsed = parse_board(sketch.source())
+  survey = survey_of(sketch, parsed)
+  max_presses = max(survey.depth - spare_presses, 0)
+  for sentence in survey.sentences(sketch) {
+    request = Request { sentence, budget: 10_000_000, least, max_presses, max_waiting }
+    if survey.easiest(request) is some(effort) {
+      found = replay(parsed, find_presses(parsed, request))
+      expect found.message.speech() == sentence and found.effort == effort
+    } else {
+      expect find_way(parsed, request) fails NotFound { reason: :impossible | :over_limits, .. }
+    }
+  }
+}
+
+test "a search that's cut short never calls a sentence unsayable, or a harder way the easiest" (
+  sketch: Sketch,
+  least: Measure,
+  budget: SmallBudget,
+  max_waiting: ShortWait?,
+) {
+  parsed = parse_board(sketch.source())
+  survey = survey_of(sketch, parsed)
+  for sentence in survey.sentences(sketch) {
+    request = Request { sentence, budget, least, max_waiting }
+    known = survey.easiest(request)
+    found = find_way(parsed, request) catch failure {
+      expect failure.reason is :out_of_budget or known is none
+      continue
+    }
+
+    replayed = replay(parsed, found.presses)
+    expect replayed.message.speech() == sentence
+    expect replayed.effort.waiting <= (max_waiting else replayed.effort.waiting)
+    if found.is_easiest and known is some(effort) {
+      expect in_order_of(least, replayed.effort) <= in_order_of(least, effort)
     }
   }
 }
