@@ -71,6 +71,9 @@ fn run(board_file: cli.File, presses_file: cli.File?, options: Run) -> Text {
 }
 
 fn explain(failure: NotFound, request: Request) -> Stop {
+  // A search that gave up is never reported as a sentence that can't be said.
+  claim result.exit.code == if failure.reason is :out_of_budget { 3 } else { 1 }
+
   reached = request.sentence.first_bytes(failure.reached)
   progress = if reached.is_empty() { "" } else { " (the search got as far as \"{reached}\")" }
   match failure.reason {

@@ -5,6 +5,8 @@ import ./search { Request }
 import ./session
 import ./times
 
+const budget_warning = "# The budget ran out, so there may be an easier way.\n"
+
 // Whether the printed text, read back as the run command reads it, does what was asked.
 fn fulfills(board: Board, request: Request, printed: Str) -> Bool {
   presses = times.parse_presses(printed) catch _ { return false }
@@ -16,13 +18,16 @@ fn fulfills(board: Board, request: Request, printed: Str) -> Bool {
 pub fn propose(board: Board, request: Request) -> Text {
   claim if succeeds { fulfills(board, request, result) }
 
+  // A way that may not be the easiest ends by saying so.
+  claim every search.find_way(_, _) returned way {
+    if succeeds and not way.is_easiest { result.ends_with(budget_warning) }
+  }
+
   found = search.find_way(board, request)
   var printed = report.listing(board, found.presses)
   outcome = report.outcome(session.replay(board, found.presses))
   for line in outcome.lines() { printed.add("# {line}\n") }
-  if not found.is_easiest {
-    printed.add("# The budget ran out, so there may be an easier way.\n")
-  }
+  if not found.is_easiest { printed.add(budget_warning) }
 
   if not fulfills(board, request, printed) { panic("the search's presses didn't pass replay") }
   printed

@@ -88,6 +88,10 @@ fn change_of(choice: Choice) -> Change? {
 }
 
 pub fn find_way(board: Board, request: Request) -> Found {
+  // A search that gave up says so, whether or not it had found a way by then.
+  claim if succeeds { result.is_easiest == (Search.run_pass never failed) }
+  claim (fails NotFound { reason: :out_of_budget, .. }) == (fails and Search.run_pass failed _)
+
   all_routes = board.pages.map(page => routes.routes_on(board, page))
   changes = all_routes.flat_map(on_page => on_page.filter_map(route => change_of(route.choice)))
   var search = Search {
@@ -113,6 +117,10 @@ pub fn find_way(board: Board, request: Request) -> Found {
 
 // Returns the presses of the easiest way that this pass allows. Fails if the budget runs out.
 fn Search.run_pass(edit self, start: PageId) -> List<Millis>? {
+  // A pass ends without a way only when nothing is left in its queue.
+  claim if succeeds and result is none { @pass.queue.is_empty() }
+  claim if fails { fails NotFound { reason: :out_of_budget, .. } }
+
   @offer(State { draft: Draft {}, view: View { page: start } }, Effort {}, none)
   loop {
     way = try @pass.queue.pop(is_easier)
