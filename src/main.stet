@@ -90,6 +90,16 @@ fn explain(failure: NotFound, request: Request) -> Stop {
 }
 
 fn plan(board_file: cli.File, sentence: Str, options: Plan) -> Text {
+  // The plan is for the sentence and the limits that were given, and it's returned unchanged.
+  claim before propose(_, asked) {
+    asked.sentence == sentence
+      and asked.least == options.least
+      and asked.max_presses == options.max_presses
+      and asked.max_waiting == options.max_waiting.map(limit => limit.micros() / 1000)
+  }
+
+  claim if succeeds { last propose returned proposed and proposed == result }
+
   board = read_board(board_file)
   request = Request {
     sentence,

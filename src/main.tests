@@ -1,5 +1,6 @@
 // These tests run the real main on a simulated machine.
 import server/scenarios { CommandResult, run_command, write_file }
+import ./sketches { Sketch, most_choices }
 
 const swahili: Str = embed "../boards/swahili.board"
 const english: Str = embed "../boards/english.board"
@@ -115,5 +116,30 @@ test "a button that takes endings away doesn't keep a long sentence from being f
     planned = run_command("plan b '{sentence}' --budget 100000").stdout
     expect planned.ends_with("# The budget ran out, so there may be an easier way.\n")
     expect run_command("run b", input: planned).stdout.lines()[0] == sentence
+  })
+}
+
+type Position = Int where 0 <= it <= most_choices
+type Walk = List<Position> where it.size <= 8
+
+test "whatever run says can be planned within that effort, and run says it again" (
+  sketch: Sketch,
+  walk: Walk,
+  least: search.Measure,
+) with scenarios {
+  with_boards(() => {
+    write_file("b", sketch.source())
+    var presses = "", now = 0
+    for position in walk {
+      now += sketch.wait_for(position)
+      presses.add("{now}ms ")
+    }
+
+    sentence = run_command("run b", input: presses).stdout.lines()[0]
+    limits = "--max-presses {walk.size} --max-waiting {now}ms"
+    planned = run_command("plan b '{sentence}' --least {least.name} {limits}")
+    said = run_command("run b", input: planned.stdout).stdout.lines()
+    expect planned.exit_code == 0 and said[0] == sentence
+    expect planned.stdout.ends_with("# {said[0]}\n# {said[1]}\n")
   })
 }

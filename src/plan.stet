@@ -18,6 +18,14 @@ fn fulfills(board: Board, request: Request, printed: Str) -> Bool {
 pub fn propose(board: Board, request: Request) -> Text {
   claim if succeeds { fulfills(board, request, result) }
 
+  // What that check has to mean, without the test of limits that the search uses too.
+  claim if succeeds {
+    presses = times.parse_presses(result)
+    session.replay(board, presses).message.words == request.sentence.bytes
+      and (if request.max_presses is some(limit) { presses.size <= limit })
+      and (if request.max_waiting is some(limit) { (presses.last() else 0) <= limit })
+  }
+
   // A way that may not be the easiest ends by saying so.
   claim every search.find_way(_, _) returned way {
     if succeeds and not way.is_easiest { result.ends_with(budget_warning) }

@@ -172,11 +172,6 @@ test "within limits, the search finds exactly the best way, or says that there's
   }
 }
 
-// How long to wait for the middle of a highlight, worked out without `aim`.
-fn wait_for(sketch: Sketch, position: Int) -> Millis {
-  sketch.delay + (2 * position + 1) * sketch.step / 2
-}
-
 // `efforts` has the least waiting with which each sentence can be said, for each number of presses
 // up to `depth`.
 data Survey { depth: Int, efforts: Map<Text, List<Effort>> }
@@ -196,7 +191,7 @@ fn survey_of(sketch: Sketch, board: Board) -> Survey {
     for current in sessions {
       for position in 0..=most_choices {
         var next = copy current
-        choice = next.press(board, current.effort.waiting + wait_for(sketch, position))
+        choice = next.press(board, current.effort.waiting + sketch.wait_for(position))
         group = if choice is some(:group(id)) { "{Int(id)}" } else { "" }
         screen = (Text(next.message.speech()), next.message.is_open, next.message.view, group)
         if quickest.get(screen) is some(rival) and rival.effort.waiting <= next.effort.waiting {

@@ -50,6 +50,9 @@ pub data Sketch {
   third: Items,
 }
 
+// How long to wait for the middle of a highlight, worked out without `Timing.aim`.
+pub fn Sketch.wait_for(self, position: Int) -> Int { @delay + (2 * position + 1) * @step / 2 }
+
 pub fn Sketch.source(self) -> Text {
   pages = PageName.all.map(page => @page_source(page)).join("\n")
   "scan {@step}ms delay {@delay}ms rounds {@rounds}\n{pages}"
