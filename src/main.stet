@@ -22,7 +22,9 @@ data Run {
 }
 
 type MaxPresses = Int where it >= 0
-type MaxWaiting = Duration where it >= 0s, "can't be negative"
+
+type MaxWaiting = Duration
+  where it >= 0s and it.micros() % 1000 == 0, "has to be whole milliseconds, from 0s up"
 
 data Plan {
   least: search.Measure = :waiting,   // what to keep smallest
@@ -95,7 +97,7 @@ fn plan(board_file: cli.File, sentence: Str, options: Plan) -> Text {
     asked.sentence == sentence
       and asked.least == options.least
       and asked.max_presses == options.max_presses
-      and asked.max_waiting == options.max_waiting.map(limit => limit.micros() / 1000)
+      and asked.max_waiting == options.max_waiting.map(limit => limit.ms())
   }
 
   claim if succeeds { last propose returned proposed and proposed == result }

@@ -107,6 +107,16 @@ test "a helper can trade waiting for presses, and limit either" with scenarios {
   })
 }
 
+test "a limit on waiting is in whole milliseconds, like any other time" with scenarios {
+  with_boards(() => {
+    expect run_command("plan swahili ndiyo --max-waiting 3.6s").exit_code == 0
+    for limit in ["3.6005s", "3600001us"] {
+      expect run_command("plan swahili ndiyo --max-waiting {limit}")
+        == refusal(2, "--max-waiting: has to be whole milliseconds, from 0s up (see --help)")
+    }
+  })
+}
+
 test "a button that takes endings away doesn't keep a long sentence from being found"
     with scenarios {
   with_boards(() => {
