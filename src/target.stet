@@ -5,6 +5,10 @@
 // that can be spelled along *tracks*. The first track is the sentence, and each old ending has one
 // too. Wherever a new ending can be spelled, the track forks into that of the old ending that it
 // replaces. This ignores the pages, so it may keep hopeless words, but it never drops hopeful ones.
+part proofs/target
+
+import ./board { PageId }
+import ./message { Message }
 import ./words { Change, Ending }
 
 // Words, held as how many bytes of the sentence they begin with, and what follows those.
@@ -22,17 +26,14 @@ pub type Target {
 
 // `changes` has to include every change that will be passed to `after`.
 pub fn Target.new(sentence: Str, changes: [Change]) -> Target {
-  var endings = Set<Ending>()
-  for change in changes {
-    if change is :endings(swaps) {
-      endings.extend(swaps.filter(swap => not swap.from.is_empty()))
-    }
-  }
+  claim result.sentence == sentence.bytes
+  claim every change in changes { result.sees_far_enough(change) }
 
+  endings = distinct_endings(changes)
   longest_ending = endings.map(ending => ending.from.size).max() else 0
   var target = Target { sentence: copy sentence.bytes, longest_ending }
   _ = target.add_track(sentence)
-  target.add_detours(endings.keys())
+  target.add_detours(endings)
 
   var spots = target.with_forks([0])
   for byte in sentence.bytes {
@@ -42,6 +43,32 @@ pub fn Target.new(sentence: Str, changes: [Change]) -> Target {
 
   target.reached.push(spots)
   target
+}
+
+// Leaves out the endings that only add, since the words don't stray for those.
+fn distinct_endings(changes: [Change]) -> List<Ending> {
+  claim every change in changes { lists_endings(result, change) }
+
+  var endings = Set<Ending>()
+  for at, change in changes {
+    invariant every done in changes[..at] {
+      if done is :endings(swaps) {
+        every swap in swaps { swap.from.is_empty() or endings.has(swap) }
+      }
+    }
+
+    if change is :endings(swaps) {
+      endings.extend(swaps.filter(swap => not swap.from.is_empty()))
+    }
+  }
+
+  endings.keys()
+}
+
+spec fn lists_endings(endings: [Ending], change: Change) -> Bool {
+  if change is :endings(swaps) {
+    every swap in swaps { swap.from.is_empty() or endings.has(swap) }
+  }
 }
 
 // Returns the track's first spot.
@@ -122,4 +149,37 @@ pub fn Target.after(self, draft: Draft, change: Change) -> Draft? {
   stray = tail[same..]
   if not stray.is_empty() and @follow(@reached[matched], stray).is_empty() { return none }
   Draft { matched, stray, is_open: splice.is_open }
+}
+
+// Whether a draft stands for these words, with as much of them matched as can be.
+spec fn Target.holds(self, draft: Draft, words: [u8]) -> Bool {
+  draft.matched <= @sentence.size
+    and words == @sentence[..draft.matched] + draft.stray
+    and (draft.stray.is_empty() or @sentence.get(draft.matched) != draft.stray[0])
+}
+
+spec fn Target.sees_far_enough(self, change: Change) -> Bool {
+  if change is :endings(swaps) {
+    every swap in swaps { swap.from.size <= @longest_ending }
+  }
+}
+
+// After any buttons, a draft that's kept is taken for the sentence exactly if a real message says
+// it.
+pub fn drafts_follow_the_words(sentence: Str, changes: [Change], pressed: [Change]) -> Bool {
+  require pressed.all(change => changes.has(change))
+
+  claim result
+
+  target = Target(sentence, changes)
+  var message = Message.new(PageId(0)), draft = Draft {}
+  for change in pressed {
+    invariant target.holds(draft, message.words) and draft.is_open == message.is_open
+
+    proof draft_keeps_up(target, draft, message.words, change)
+    message.act(change, :close)
+    draft = target.after(draft, change) else return true
+  }
+
+  target.is_said(draft) == (message.words == sentence.bytes)
 }
