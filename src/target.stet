@@ -28,15 +28,21 @@ pub type Target {
 pub fn Target.new(sentence: Str, changes: [Change]) -> Target {
   claim result.sentence == sentence.bytes
   claim every change in changes { result.sees_far_enough(change) }
+  claim every change in changes { has_detours_for(result.spots, change) }
+  claim can_spell(result.spots, 0, sentence)
+  claim result.has_reached_all()
 
   endings = distinct_endings(changes)
   longest_ending = endings.map(ending => ending.from.size).max() else 0
   var target = Target { sentence: copy sentence.bytes, longest_ending }
   _ = target.add_track(sentence)
   target.add_detours(endings)
+  proof track_is_spelled(target.spots, 0, sentence)
 
   var spots = target.with_forks([0])
-  for byte in sentence.bytes {
+  for at, byte in sentence.bytes {
+    invariant target.reached.size == at and covers(target.spots, spots, sentence.bytes[..at])
+
     target.reached.push(spots)
     spots = target.follow(spots, [byte])
   }
@@ -65,14 +71,12 @@ fn distinct_endings(changes: [Change]) -> List<Ending> {
   endings.keys()
 }
 
-spec fn lists_endings(endings: [Ending], change: Change) -> Bool {
-  if change is :endings(swaps) {
-    every swap in swaps { swap.from.is_empty() or endings.has(swap) }
-  }
-}
-
 // Returns the track's first spot.
 fn Target.add_track(edit self, text: Str) -> Size {
+  claim identical(self, Target { ..old self, spots: @spots })
+  claim result == old @spots.size and keeps_tracks(old @spots, @spots)
+  claim is_track(@spots, result, text)
+
   start = @spots.size
   for byte in text.bytes { @spots.push(Spot { next: byte }) }
   @spots.push(Spot { next: none })
@@ -80,19 +84,45 @@ fn Target.add_track(edit self, text: Str) -> Size {
 }
 
 fn Target.add_detours(edit self, endings: [Ending]) {
+  claim identical(self, Target { ..old self, spots: @spots })
+  claim keeps_tracks(old @spots, @spots)
+  claim every ending in endings { has_detours(@spots, ending) }
+
   var tracks = Map<Text, Size>()
-  for ending in endings {
+  for done, ending in endings {
+    invariant keeps_tracks(old @spots, @spots)
+    invariant every text, start in tracks { is_track(@spots, start, text) }
+    invariant every earlier in endings[..done] { tracks.has(earlier.from) }
+
     if not tracks.has(ending.from) { tracks[ending.from] = @add_track(ending.from) }
   }
 
   // A new fork can make another ending possible, so this repeats until none is added. Forks lead
   // onward, so going backward needs fewer passes.
+  spec unforked = @spots
   var has_grown = true
   while has_grown {
+    invariant @spots.size == unforked.size and keeps_tracks(unforked, @spots)
+    invariant has_grown
+      or every spot in 0..@spots.size { is_settled(@spots, spot, endings, tracks) }
+
     has_grown = false
     for at in reverse 0..@spots.size {
+      invariant @spots.size == unforked.size and keeps_tracks(unforked, @spots)
+      invariant has_grown
+        or every spot in at..@spots.size { is_settled(@spots, spot, endings, tracks) }
+
       here = @with_forks([at])
-      for ending in endings {
+      spec before = @spots
+      spec had_grown = has_grown
+      for done, ending in endings {
+        invariant @spots.size == unforked.size and keeps_tracks(unforked, @spots)
+        invariant has_grown
+          or (not had_grown
+            and @spots == before
+            and is_settled(@spots, at, endings[..done], tracks))
+
+        proof spelled_by_any(before, at, here, ending.to)
         if @follow(here, ending.to).is_empty() or @spots[at].forks.has(tracks[ending.from]) {
           continue
         }
@@ -102,11 +132,18 @@ fn Target.add_detours(edit self, endings: [Ending]) {
       }
     }
   }
+
+  prove every ending in endings { has_detours(@spots, ending) } by {
+    prove is_track(@spots, tracks[ending.from], ending.from)
+    track_is_spelled(@spots, tracks[ending.from], ending.from)
+  }
 }
 
 // Forks of forks needn't be followed. An ending that can be spelled from a fork can be spelled from
 // the spot that has that fork, so `add_detours` gives the spot those forks too.
 fn Target.with_forks(self, spots: [Size]) -> List<Size> {
+  claim every at in spots { has_with_forks(@spots, result, at) }
+
   var all = copy spots
   for at in spots {
     for fork in @spots[at].forks { all.push_unique(fork) }
@@ -117,10 +154,17 @@ fn Target.with_forks(self, spots: [Size]) -> List<Size> {
 
 // Returns the spots that spelling `bytes` can lead to.
 fn Target.follow(self, from: [Size], bytes: [u8]) -> List<Size> {
+  claim leads(@spots, from, bytes, result)
+  claim if any_spells(@spots, from, bytes) { not result.is_empty() }
+
   first = bytes.first() else return copy from
   var spots = @step(from, first)
-  for byte in bytes[1..] {
-    if spots.is_empty() { break }
+  for done, byte in bytes[1..] {
+    if spots.is_empty() {
+      proof leads_on(@spots, from, bytes[..done + 1], spots, bytes[done + 1..], spots)
+      break
+    }
+
     spots = @step(spots, byte)
   }
 
@@ -128,6 +172,8 @@ fn Target.follow(self, from: [Size], bytes: [u8]) -> List<Size> {
 }
 
 fn Target.step(self, from: [Size], byte: u8) -> List<Size> {
+  claim leads(@spots, from, [byte], result)
+
   @with_forks(from.filter_map(at => if @spots[at].next == byte { at + 1 } else { none }))
 }
 
@@ -151,35 +197,31 @@ pub fn Target.after(self, draft: Draft, change: Change) -> Draft? {
   Draft { matched, stray, is_open: splice.is_open }
 }
 
-// Whether a draft stands for these words, with as much of them matched as can be.
-spec fn Target.holds(self, draft: Draft, words: [u8]) -> Bool {
-  draft.matched <= @sentence.size
-    and words == @sentence[..draft.matched] + draft.stray
-    and (draft.stray.is_empty() or @sentence.get(draft.matched) != draft.stray[0])
-}
-
-spec fn Target.sees_far_enough(self, change: Change) -> Bool {
-  if change is :endings(swaps) {
-    every swap in swaps { swap.from.size <= @longest_ending }
-  }
-}
-
-// After any buttons, a draft that's kept is taken for the sentence exactly if a real message says
-// it.
+// After any of the changes, in any order, the search takes its draft for the sentence exactly if a
+// real message says it. So no draft is dropped on the way to the sentence.
 pub fn drafts_follow_the_words(sentence: Str, changes: [Change], pressed: [Change]) -> Bool {
   require pressed.all(change => changes.has(change))
 
   claim result
 
   target = Target(sentence, changes)
-  var message = Message.new(PageId(0)), draft = Draft {}
+  var message = Message.new(PageId(0)), draft: Draft? = Draft {}
   for change in pressed {
-    invariant target.holds(draft, message.words) and draft.is_open == message.is_open
+    invariant if draft is some(kept) {
+      target.holds(kept, message.words) and kept.is_open == message.is_open
+    } else {
+      not can_spell(target.spots, 0, message.words)
+    }
 
-    proof draft_keeps_up(target, draft, message.words, change)
+    proof hopeless_for_good(target.spots, message.words, message.is_open, change)
+    if draft is some(kept) {
+      proof draft_keeps_up(target, kept, message.words, change)
+      proof only_hopeless_is_dropped(target, kept, message.words, change)
+      draft = target.after(kept, change)
+    }
+
     message.act(change, :close)
-    draft = target.after(draft, change) else return true
   }
 
-  target.is_said(draft) == (message.words == sentence.bytes)
+  (draft is some(last) and target.is_said(last)) == (message.words == sentence.bytes)
 }
