@@ -8,8 +8,24 @@ pub data Route { choice: Choice, effort: Effort, via: Size? }
 
 // Returns a route to every group and button on the page. `via` is a position in that list.
 pub fn routes_on(board: Board, page: Page) -> List<Route> {
+  // No choice is overlooked, however deep it is.
+  claim reaches_all(result, board, page.choices, Effort {}, none)
+  claim every at, route in result {
+    if route.choice is :group(group) {
+      reaches_all(result, board, board.group(group).choices, route.effort, at)
+    }
+  }
+
   var routes = routes_to(board, page.choices, Effort {}, none), at = 0
   while at < routes.size {
+    invariant 0 <= at <= routes.size
+    invariant reaches_all(routes, board, page.choices, Effort {}, none)
+    invariant every done in 0..at {
+      if routes[done].choice is :group(group) {
+        reaches_all(routes, board, board.group(group).choices, routes[done].effort, done)
+      }
+    }
+
     if routes[at].choice is :group(group) {
       routes.append(routes_to(board, board.group(group).choices, routes[at].effort, at))
     }
@@ -20,7 +36,31 @@ pub fn routes_on(board: Board, page: Page) -> List<Route> {
   routes
 }
 
+// Whether each of the choices has a route that goes on from `via`, by one press that's aimed at it.
+spec fn reaches_all(
+  routes: [Route],
+  board: Board,
+  choices: [Choice],
+  so_far: Effort,
+  via: Size?,
+) -> Bool {
+  every position, choice in choices {
+    any route in routes {
+      route.choice == choice
+        and route.via == via
+        and route.effort.presses == so_far.presses + 1
+        and route.effort.waiting
+          == so_far.waiting
+            + board.timing.delay
+            + position * board.timing.step
+            + board.timing.step / 2
+    }
+  }
+}
+
 fn routes_to(board: Board, choices: [Choice], so_far: Effort, via: Size?) -> List<Route> {
+  claim reaches_all(result, board, choices, so_far, via)
+
   List.filled_by(choices.size, position => {
     press = Effort { presses: 1, waiting: board.timing.aim(position) }
     Route { choice: choices[position], effort: so_far.plus(press), via }
