@@ -80,6 +80,14 @@ test "if the budget runs out, a way that strays less is given, but not called th
     == Found { presses: [1000, 4000], is_easiest: true }
 }
 
+test "each stray byte adds a step to the cost of trying a button" {
+  // Three passes try the four buttons at the start, and the last tries them after "cupũ" too.
+  detour = board_of(`page p { button "cupũ" button "-" ending "ũ" to "" button "x" button "cup" }`)
+  steps = 3 * 4 + 4 * (1 + "ũ".size)
+  expect find_way(detour, Request { sentence: "cup", budget: steps }).is_easiest
+  expect not find_way(detour, Request { sentence: "cup", budget: steps - 1 }).is_easiest
+}
+
 table Words | source: Str {
   nothing   | ""
   word      | `word "a"`
