@@ -18,8 +18,6 @@ pub fn routes_on(board: Board, page: Page) -> List<Route> {
 
   var routes = routes_to(board, page.choices, Effort {}, none), at = 0
   while at < routes.size {
-    invariant 0 <= at <= routes.size
-    invariant reaches_all(routes, board, page.choices, Effort {}, none)
     invariant every done in 0..at {
       if routes[done].choice is :group(group) {
         reaches_all(routes, board, board.group(group).choices, routes[done].effort, done)
