@@ -28,6 +28,10 @@ pub fn Message.new(start: PageId) -> Message { Message { view: View { page: star
 
 pub fn Message.act(edit self, change: Change, move: Move) {
   claim @view == (old @view).after(move)
+  claim if change.splice(old @words, old @is_open) returns made {
+    @words == (old @words)[..old @words.size - made.dropped] + made.added
+      and @is_open == made.is_open
+  }
 
   splice = change.splice(@words, @is_open)
   kept = @words.size - splice.dropped

@@ -1,7 +1,7 @@
 // Proposes presses for a sentence. Nothing that the search finds is shown until it's been replayed.
 import ./board { Board }
 import ./report
-import ./search { Request }
+import ./search { NotFound, Request }
 import ./session
 import ./times
 
@@ -26,7 +26,10 @@ pub fn propose(board: Board, request: Request) -> Text {
       and (if request.max_waiting is some(limit) { (presses.last() else 0) <= limit })
   }
 
-  // A way that may not be the easiest ends by saying so.
+  // A search that gave up still says so here, by its failure or by the plan's last line.
+  claim search.find_way.calls.size == 1
+  claim (fails NotFound { reason: :out_of_budget, .. })
+    == (search.find_way failed NotFound { reason: :out_of_budget, .. })
   claim every search.find_way(_, _) returned way {
     if succeeds and not way.is_easiest { result.ends_with(budget_warning) }
   }
