@@ -46,7 +46,7 @@ ran out. That mostly happens on boards with a button that takes endings away.
 
 | Exit code | Meaning |
 |-|-|
-| 1 | The board can't say the sentence, or not within the limits on effort. |
+| 1 | The board can't say the sentence, or not within the limits on effort by presses aimed in that way. |
 | 2 | There's a mistake in the board, the presses or the command line. |
 | 3 | The budget ran out with no way found. There may still be one. |
 | 4 | The output couldn't be written. |
@@ -103,21 +103,39 @@ start.
 
 ## What's proved, checked and tested
 
-**Proved,** for every call that returns:
-- The position that a press selects is where a highlight that moves once each step was, one delay
-  earlier. A press selects nothing only if it comes within the delay. Looking that position up in
-  the right page or group is only tested.
-- A press that's aimed at a position selects it even if it's early or late by less than half a
-  step, counted from the start of that scan.
-- Any button's action followed by an undo leaves the words, the page and the undo history exactly as
-  they were. That an undo button calls this undo is only tested.
-- Of the page actions, only `go` changes the page that a temporary page returns to.
-- A replay's effort is its number of presses and the time of the last one.
+**Proved,** for any board once it's been read, and for every call that returns:
+- **Scanning.** A press selects the choice that was highlighted one delay earlier, in the group
+  that's being scanned or on the page that's showing. It selects nothing only if it comes within the
+  delay, and then scanning carries on. Otherwise scanning starts again, in the selected group or at
+  the top of the page. Only a button changes the words or the page, and it does so by its own
+  action.
+- **Aim.** A press that's aimed at a position selects it even if it's early or late by less than
+  half a step, counted from the start of that scan.
+- **Undo.** In any session, an undo button gives back exactly the words and the page from before the
+  latest button that's still to be undone, all the way to the start. Groups and too-soon presses in
+  between make no difference.
+- **Pages.** Each page action does what its table above says. However many temporary pages are
+  opened or kept, closing one shows the page that the person last went to.
+- **Words.** They're always whole characters, with single spaces between words and none around, so
+  turning them into text can't panic. Only undo takes anything from a word before the last. That
+  each word action builds the right word is only tested.
+- **Effort.** A replay makes each press once and in order. Its effort is the number of presses and
+  the time of the last one.
+- **Parts of the search.** Every choice on a page, however deep its group, gets a route with the
+  effort of the presses aimed at it. The search's copy of the words follows the real ones, and is
+  never dropped while it could still become the sentence. If a pass of the search stops for its
+  budget, the result is "the budget ran out" or a plan whose last line says so. That the search puts
+  these parts together, and so finds the easiest way whenever there is one, is only tested.
 
-**Checked on every call:** before a plan is printed, its text is read back and replayed, and has to
-say exactly the sentence within the limits. It's proved that no plan is returned without that check.
+**Checked on every call:** before a plan is printed, its text is read back and replayed. It has to
+say exactly the sentence, with no more presses or waiting than the options allow. It's proved that
+no plan is returned without passing that check, and a plan that failed it would be a panic.
 
-**Only tested:** reading boards and times, building words, and the printed text. So is the search's
-finding the easiest way whenever there is one, which is compared with trying every run of up to five
-presses on small generated boards. Scanning is also compared with a millisecond-by-millisecond film
-of the screen, and test/run.sh tries a million presses, a 120 KB sentence and a 10,000-word board.
+**Only tested:**
+- Reading boards, times and the command line, the printed text, and the program's exit codes.
+  Generated boards are read and written back, and are planned and run through the command line.
+- The search as a whole. It's compared with every run of up to five presses on small boards. It's
+  also compared with runs of up to twelve (fewer where the board branches a lot) on generated boards
+  with nested groups and text that isn't ASCII, with limits, and with budgets that cut it short.
+- Whole replays, which are compared with a millisecond-by-millisecond film of the screen.
+- Size: test/run.sh tries a million presses, a 120 KB sentence and a 10,000-word board.
