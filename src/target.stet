@@ -39,7 +39,7 @@ pub fn Target.new(sentence: Str, changes: [Change]) -> Target {
   target.add_detours(endings)
   proof track_is_spelled(target.spots, 0, sentence)
 
-  var spots = target.with_forks([0])
+  var spots: List<Size> = [0]
   for at, byte in sentence.bytes {
     invariant target.reached.size == at and covers(target.spots, spots, sentence.bytes[..at])
 
@@ -112,7 +112,6 @@ fn Target.add_detours(edit self, endings: [Ending]) {
       invariant has_grown
         or every spot in at..@spots.size { is_settled(@spots, spot, endings, tracks) }
 
-      here = @with_forks([at])
       spec before = @spots
       spec had_grown = has_grown
       for done, ending in endings {
@@ -122,8 +121,7 @@ fn Target.add_detours(edit self, endings: [Ending]) {
             and @spots == before
             and is_settled(@spots, at, endings[..done], tracks))
 
-        proof spelled_by_any(before, at, here, ending.to)
-        if @follow(here, ending.to).is_empty() or @spots[at].forks.has(tracks[ending.from]) {
+        if @follow([at], ending.to).is_empty() or @spots[at].forks.has(tracks[ending.from]) {
           continue
         }
 
@@ -137,19 +135,6 @@ fn Target.add_detours(edit self, endings: [Ending]) {
     prove is_track(@spots, tracks[ending.from], ending.from)
     track_is_spelled(@spots, tracks[ending.from], ending.from)
   }
-}
-
-// Forks of forks needn't be followed. An ending that can be spelled from a fork can be spelled from
-// the spot that has that fork, so `add_detours` gives the spot those forks too.
-fn Target.with_forks(self, spots: [Size]) -> List<Size> {
-  claim every at in spots { has_with_forks(@spots, result, at) }
-
-  var all = copy spots
-  for at in spots {
-    for fork in @spots[at].forks { all.push_unique(fork) }
-  }
-
-  all
 }
 
 // Returns the spots that spelling `bytes` can lead to.
@@ -171,10 +156,24 @@ fn Target.follow(self, from: [Size], bytes: [u8]) -> List<Size> {
   spots
 }
 
+// Forks of forks needn't be followed. An ending that can be spelled from a fork can be spelled from
+// the spot that has that fork, so `add_detours` gives the spot those forks too.
 fn Target.step(self, from: [Size], byte: u8) -> List<Size> {
   claim leads(@spots, from, [byte], result)
 
-  @with_forks(from.filter_map(at => if @spots[at].next == byte { at + 1 } else { none }))
+  var onward = List<Size>()
+  for done, at in from {
+    invariant every earlier in from[..done] { has_stepped(@spots, earlier, byte, onward) }
+
+    if @spots[at].next == byte { onward.push(at + 1) }
+    for fork in @spots[at].forks {
+      if @spots[fork].next == byte { onward.push(fork + 1) }
+    }
+  }
+
+  onward.sort()
+  onward.dedup()
+  onward
 }
 
 pub fn Target.is_said(self, draft: Draft) -> Bool {

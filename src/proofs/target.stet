@@ -51,17 +51,22 @@ spec fn spells(spots: [Spot], at: Int, bytes: [u8]) -> Bool {
       or any fork in forks_at(spots, at + 1) { spells(spots, fork, bytes[1..]) })
 }
 
-spec fn any_spells(spots: [Spot], from: [Size], bytes: [u8]) -> Bool {
-  any at in from { spells(spots, at, bytes) }
-}
-
 // The same, but the first byte may be on a fork.
 spec fn can_spell(spots: [Spot], at: Int, bytes: [u8]) -> Bool {
-  spells(spots, at, bytes) or any_spells(spots, forks_at(spots, at), bytes)
+  spells(spots, at, bytes) or any fork in forks_at(spots, at) { spells(spots, fork, bytes) }
 }
 
-spec fn has_with_forks(spots: [Spot], listed: [Size], at: Size) -> Bool {
-  listed.has(at) and every fork in forks_at(spots, at) { listed.has(fork) }
+spec fn any_spells(spots: [Spot], from: [Size], bytes: [u8]) -> Bool {
+  any at in from { can_spell(spots, at, bytes) }
+}
+
+// Whether `onward` has each spot that the byte leads to, from a spot or from one of its forks.
+spec fn has_stepped(spots: [Spot], at: Size, byte: u8, onward: [Size]) -> Bool {
+  every start in 0..spots.size {
+    if (start == at or forks_at(spots, at).has(start)) and spots[start].next == byte {
+      any next in onward { next == start + 1 }
+    }
+  }
 }
 
 // No way of going on after `bytes` is lost between `from` and `to`.
@@ -122,12 +127,6 @@ proof fn track_is_spelled(spots: [Spot], start: Int, text: [u8]) {
   claim spells(spots, start, text)
 
   if text.size > 0 { track_is_spelled(spots, start + 1, text[1..]) }
-}
-
-proof fn spelled_by_any(spots: [Spot], at: Size, here: [Size], bytes: [u8]) {
-  claim if has_with_forks(spots, here, at) and can_spell(spots, at, bytes) {
-    any_spells(spots, here, bytes)
-  }
 }
 
 proof fn leads_on(
