@@ -40,3 +40,9 @@
   is at most 3600s.
 - A board's text can't have control characters, and its words have single spaces between them.
 - While the words stray from the sentence, each stray byte adds a step to the cost of trying a button.
+- The budget also runs out if long texts or many endings make the steps cost more, on average, than
+  comparing about 500 bytes each.
+- Working out beforehand which words are hopeless may take as much work as the budget again. If it
+  needs more, the search does without, and is then likelier to run out of budget.
+- Reading the board, listing its routes and printing the plan aren't charged to the budget. They
+  take time in proportion to the board or the plan.

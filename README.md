@@ -39,7 +39,7 @@ of presses:
 |-|-|
 | `--least presses` | Finds the fewest presses. The default is the least waiting. |
 | `--max-presses 12`, `--max-waiting 45s` | Limits the person's effort. |
-| `--budget 5000000` | Limits the search's steps, of which trying a button is one. On the hardest boards that were tried, this default took up to 3 seconds and 600 MB. |
+| `--budget 5000000` | Limits the search's steps, of which trying a button is one. Very long texts or hundreds of endings use it up sooner. On the hardest boards that were tried, this default took up to 5 seconds and 600 MB. |
 
 The plan is the easiest of all that are aimed in that way, unless its last line says that the budget
 ran out. That mostly happens on boards with a button that takes endings away.
@@ -139,3 +139,5 @@ no plan is returned without passing that check, and a plan that failed it would 
   with nested groups and text that isn't ASCII, with limits, and with budgets that cut it short.
 - Whole replays, which are compared with a millisecond-by-millisecond film of the screen.
 - Size: test/run.sh tries a million presses, a 120 KB sentence and a 10,000-word board.
+- That the budget bounds the search's time. test/budget.sh tries boards with many endings, long
+  texts and many choices.

@@ -4,6 +4,7 @@ import io
 import scan
 import system
 import ./board { Board }
+import ./meter { Budget }
 import ./parser
 import ./plan { propose }
 import ./report
@@ -27,10 +28,10 @@ type MaxWaiting = Duration
   where it >= 0s and it.micros() % 1000 == 0, "has to be whole milliseconds, from 0s up"
 
 data Plan {
-  least: search.Measure = :waiting,   // what to keep smallest
-  max_presses: MaxPresses?,           // allow at most N presses
-  max_waiting: MaxWaiting?,           // allow at most this long, as in 45s
-  budget: search.Budget = 5_000_000,  // give up after N steps of search
+  least: search.Measure = :waiting,  // what to keep smallest
+  max_presses: MaxPresses?,          // allow at most N presses
+  max_waiting: MaxWaiting?,          // allow at most this long, as in 45s
+  budget: Budget = 5_000_000,        // give up after N steps of search
 }
 
 Command is cli.Cli
@@ -95,6 +96,7 @@ fn plan(board_file: cli.File, sentence: Str, options: Plan) -> Text {
   // The plan is for the sentence and the limits that were given, and it's returned unchanged.
   claim before propose(_, asked) {
     asked.sentence == sentence
+      and asked.budget == options.budget
       and asked.least == options.least
       and asked.max_presses == options.max_presses
       and asked.max_waiting == options.max_waiting.map(limit => limit.ms())

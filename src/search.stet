@@ -8,13 +8,12 @@
 // back. So the search is made in passes, each of which lets the words stray further, and a way from
 // an early pass is there to fall back on when the budget runs out.
 import ./board { Board, Choice, PageId, View }
+import ./meter { Budget, Meter, Spent }
 import ./routes { Route }
 import ./scanning { Millis }
 import ./session { Effort }
 import ./target { Draft, Target }
 import ./words { Change }
-
-pub type Budget = Int where it >= 0
 
 pub type Measure = waiting | presses
 
@@ -72,11 +71,16 @@ type Pass {
   has_met_max_stray: Bool = false,
 }
 
+// Once another pass is sure to come, a draft that strays too far for this one needs no more work.
+fn Pass.leaves_for_next(self, draft: Draft) -> Bool {
+  @has_met_max_stray and draft.stray.size > @max_stray
+}
+
 type Search {
   request: Request,
   target: Target,
   routes: List<List<Route>>,  // for each page
-  steps_left: Int,
+  meter: Meter,
   reached: Size = 0,
   pass: Pass = Pass { max_stray: 0 },
 }
@@ -96,9 +100,9 @@ pub fn find_way(board: Board, request: Request) -> Found {
   changes = all_routes.flat_map(on_page => on_page.filter_map(route => change_of(route.choice)))
   var search = Search {
     request,
-    target: Target(request.sentence, changes),
+    target: Target(request.sentence, changes, request.budget),
     routes: all_routes,
-    steps_left: request.budget,
+    meter: Meter(request.budget),
   }
 
   var best: List<Millis>? = none
@@ -127,7 +131,7 @@ fn Search.run_pass(edit self, start: PageId) -> List<Millis>? {
     if @has_done_better(way.state, way.effort) { continue }
     @visit(way)
     if @target.is_said(way.state.draft) { return @presses_to_latest_visit() }
-    @try_buttons(way)
+    @try_buttons(way) catch Spent {} { fail NotFound { reason: :out_of_budget, reached: @reached } }
   }
 }
 
@@ -156,6 +160,7 @@ fn Search.visit(edit self, way: Way) {
 // Queues the ways that go on from the latest visit.
 fn Search.try_buttons(edit self, way: Way) {
   page = Int(way.state.view.showing())
+  @meter.spend_looks(@routes[page].size)
   for at in 0..@routes[page].size {
     route = @routes[page][at]
     :button(button) = route.choice else continue
@@ -163,11 +168,11 @@ fn Search.try_buttons(edit self, way: Way) {
 
     // Stray letters have to be copied, so they're charged for too. Otherwise a board that can
     // stray without end would use far more time and memory than its budget.
-    steps = 1 + way.state.draft.stray.size
-    if steps > @steps_left { fail NotFound { reason: :out_of_budget, reached: @reached } }
-    @steps_left -= steps
+    @meter.spend_steps(1 + way.state.draft.stray.size)
+    @meter.spend_looks(@target.looks_for(change))
 
-    draft = @target.after(way.state.draft, change) else continue
+    draft = @target.after(way.state.draft, change)
+    if @pass.leaves_for_next(draft) or @target.rules_out(draft, edit @meter) { continue }
     state = State { draft, view: way.state.view.after(move) }
     effort = way.effort.plus(route.effort)
     @offer(state, effort, (@pass.visits.size - 1, at))

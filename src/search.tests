@@ -88,6 +88,22 @@ test "each stray byte adds a step to the cost of trying a button" {
   expect not find_way(detour, Request { sentence: "cup", budget: steps - 1 }).is_easiest
 }
 
+test "the largest budget is as good as no limit" {
+  expect find(`page home { button "maji" }`, "maji", budget: Int.max_value()) == [1000]
+}
+
+test "with too many endings to lay tracks for, a way through one of them is still found" {
+  var pages = `page p { button "pika" button "-" ending "a" to "iwa"`
+  for number in 0..500 { pages.add(" or \"verb{number}\" to \"past{number}\"") }
+
+  many = board_of(pages + " }")
+  expect find_way(many, Request { sentence: "pikiwa", budget: 1000 }).presses == [1000, 4000]
+  expect find_way(many, Request { sentence: "maji", budget: 1000 }) fails NotFound {
+    reason: :out_of_budget,
+    ..,
+  }
+}
+
 table Words | source: Str {
   nothing   | ""
   word      | `word "a"`

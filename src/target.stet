@@ -9,6 +9,7 @@ part proofs/target
 
 import ./board { PageId }
 import ./message { Message }
+import ./meter { Budget, Meter, Spent }
 import ./words { Change, Ending }
 
 // Words, held as how many bytes of the sentence they begin with, and what follows those.
@@ -17,38 +18,58 @@ pub data Draft { matched: Size = 0, stray: List<u8> = [], is_open: Bool = false 
 // A place on a track: the byte that comes next on it, and the starts of the tracks that fork there.
 type Spot { next: u8?, forks: List<Size> = [] }
 
-pub type Target {
-  sentence: List<u8>,
-  longest_ending: Size,
+// Handling a spot takes about as long as comparing this many bytes.
+const looks_per_spot = 8
+
+type Tracks {
   spots: List<Spot> = [],
   reached: List<List<Size>> = [],  // the spots that each beginning of the sentence leads to
 }
 
+pub type Target {
+  sentence: List<u8>,
+  longest_ending: Size,
+  tracks: Tracks?,  // If laying them would go over the budget, all words count as hopeful.
+}
+
 // `changes` has to include every change that will be passed to `after`.
-pub fn Target.new(sentence: Str, changes: [Change]) -> Target {
+pub fn Target.new(sentence: Str, changes: [Change], budget: Budget) -> Target {
   claim result.sentence == sentence.bytes
   claim every change in changes { result.sees_far_enough(change) }
-  claim every change in changes { has_detours_for(result.spots, change) }
-  claim can_spell(result.spots, 0, sentence)
-  claim result.has_reached_all()
+  claim if result.tracks is some(laid) { laid.are_laid_for(sentence, changes) }
 
   endings = distinct_endings(changes)
   longest_ending = endings.map(ending => ending.from.size).max() else 0
-  var target = Target { sentence: copy sentence.bytes, longest_ending }
-  _ = target.add_track(sentence)
-  target.add_detours(endings)
-  proof track_is_spelled(target.spots, 0, sentence)
+  tracks: Tracks? = Tracks(sentence, endings, budget) catch Spent {} { none }
+  Target { sentence: copy sentence.bytes, longest_ending, tracks }
+}
+
+fn Tracks.new(sentence: Str, endings: [Ending], budget: Budget) -> Tracks {
+  claim if succeeds {
+    every ending in endings { has_detours(result.spots, ending) }
+  }
+
+  claim if succeeds { can_spell(result.spots, 0, sentence) }
+  claim if succeeds { result.has_reached_all(sentence) }
+
+  var tracks = Tracks {}, meter = Meter(budget)
+  _ = tracks.add_track(sentence)
+  tracks.add_detours(endings, edit meter)
+  proof track_is_spelled(tracks.spots, 0, sentence)
 
   var spots: List<Size> = [0]
   for at, byte in sentence.bytes {
-    invariant target.reached.size == at and covers(target.spots, spots, sentence.bytes[..at])
+    invariant tracks.reached.size == at and covers(tracks.spots, spots, sentence.bytes[..at])
+    invariant every size in 0..at {
+      covers(tracks.spots, tracks.reached[size], sentence.bytes[..size])
+    }
 
-    target.reached.push(spots)
-    spots = target.follow(spots, [byte])
+    tracks.reached.push(spots)
+    spots = tracks.follow(spots, [byte], edit meter)
   }
 
-  target.reached.push(spots)
-  target
+  tracks.reached.push(spots)
+  tracks
 }
 
 // Leaves out the endings that only add, since the words don't stray for those.
@@ -72,8 +93,8 @@ fn distinct_endings(changes: [Change]) -> List<Ending> {
 }
 
 // Returns the track's first spot.
-fn Target.add_track(edit self, text: Str) -> Size {
-  claim identical(self, Target { ..old self, spots: @spots })
+fn Tracks.add_track(edit self, text: Str) -> Size {
+  claim identical(self, Tracks { ..old self, spots: @spots })
   claim result == old @spots.size and keeps_tracks(old @spots, @spots)
   claim is_track(@spots, result, text)
 
@@ -83,10 +104,12 @@ fn Target.add_track(edit self, text: Str) -> Size {
   start
 }
 
-fn Target.add_detours(edit self, endings: [Ending]) {
-  claim identical(self, Target { ..old self, spots: @spots })
+fn Tracks.add_detours(edit self, endings: [Ending], edit meter: Meter) {
+  claim identical(self, Tracks { ..old self, spots: @spots })
   claim keeps_tracks(old @spots, @spots)
-  claim every ending in endings { has_detours(@spots, ending) }
+  claim if succeeds {
+    every ending in endings { has_detours(@spots, ending) }
+  }
 
   var tracks = Map<Text, Size>()
   for done, ending in endings {
@@ -121,9 +144,9 @@ fn Target.add_detours(edit self, endings: [Ending]) {
             and @spots == before
             and is_settled(@spots, at, endings[..done], tracks))
 
-        if @follow([at], ending.to).is_empty() or @spots[at].forks.has(tracks[ending.from]) {
-          continue
-        }
+        meter.spend_looks(looks_per_spot + ending.from.size + @spots[at].forks.size)
+        if @follow([at], ending.to, edit meter).is_empty() { continue }
+        if @spots[at].forks.has(tracks[ending.from]) { continue }
 
         @spots[at].forks.push(tracks[ending.from])
         has_grown = true
@@ -138,19 +161,19 @@ fn Target.add_detours(edit self, endings: [Ending]) {
 }
 
 // Returns the spots that spelling `bytes` can lead to.
-fn Target.follow(self, from: [Size], bytes: [u8]) -> List<Size> {
-  claim leads(@spots, from, bytes, result)
-  claim if any_spells(@spots, from, bytes) { not result.is_empty() }
+fn Tracks.follow(self, from: [Size], bytes: [u8], edit meter: Meter) -> List<Size> {
+  claim if succeeds { leads(@spots, from, bytes, result) }
+  claim if succeeds and any_spells(@spots, from, bytes) { not result.is_empty() }
 
   first = bytes.first() else return copy from
-  var spots = @step(from, first)
+  var spots = @step(from, first, edit meter)
   for done, byte in bytes[1..] {
     if spots.is_empty() {
       proof leads_on(@spots, from, bytes[..done + 1], spots, bytes[done + 1..], spots)
       break
     }
 
-    spots = @step(spots, byte)
+    spots = @step(spots, byte, edit meter)
   }
 
   spots
@@ -158,19 +181,21 @@ fn Target.follow(self, from: [Size], bytes: [u8]) -> List<Size> {
 
 // Forks of forks needn't be followed. An ending that can be spelled from a fork can be spelled from
 // the spot that has that fork, so `add_detours` gives the spot those forks too.
-fn Target.step(self, from: [Size], byte: u8) -> List<Size> {
-  claim leads(@spots, from, [byte], result)
+fn Tracks.step(self, from: [Size], byte: u8, edit meter: Meter) -> List<Size> {
+  claim if succeeds { leads(@spots, from, [byte], result) }
 
   var onward = List<Size>()
   for done, at in from {
     invariant every earlier in from[..done] { has_stepped(@spots, earlier, byte, onward) }
 
+    meter.spend_looks(looks_per_spot + @spots[at].forks.size)
     if @spots[at].next == byte { onward.push(at + 1) }
     for fork in @spots[at].forks {
       if @spots[fork].next == byte { onward.push(fork + 1) }
     }
   }
 
+  meter.spend_looks(looks_per_spot * onward.size)
   onward.sort()
   onward.dedup()
   onward
@@ -180,8 +205,16 @@ pub fn Target.is_said(self, draft: Draft) -> Bool {
   draft.matched == @sentence.size and draft.stray.is_empty()
 }
 
-// Returns the draft after a change, or none if only undo could then lead to the sentence.
-pub fn Target.after(self, draft: Draft, change: Change) -> Draft? {
+// About how much work `after` does for a change, apart from copying the draft's stray bytes.
+pub fn Target.looks_for(self, change: Change) -> Int {
+  @longest_ending + match change {
+    :nothing | :space => 0
+    :word(text) | :prefix(text) | :suffix(text) => text.size
+    :endings(swaps) => swaps.sum(swap => 1 + swap.from.size + swap.to.size)
+  }
+}
+
+pub fn Target.after(self, draft: Draft, change: Change) -> Draft {
   start = max(draft.matched - @longest_ending - 1, 0)
   var tail = concat([@sentence[start..draft.matched], draft.stray])
   splice = change.splice(tail, draft.is_open)
@@ -190,33 +223,49 @@ pub fn Target.after(self, draft: Draft, change: Change) -> Draft? {
 
   var same = 0
   while same < tail.size and @sentence.get(start + same) == tail[same] { same += 1 }
-  matched = start + same
-  stray = tail[same..]
-  if not stray.is_empty() and @follow(@reached[matched], stray).is_empty() { return none }
-  Draft { matched, stray, is_open: splice.is_open }
+  Draft { matched: start + same, stray: tail[same..], is_open: splice.is_open }
+}
+
+// Whether the tracks show that only undo could lead from the draft to the sentence.
+pub fn Target.rules_out(self, draft: Draft, edit meter: Meter) -> Bool {
+  claim if succeeds and result { @tracks is some(laid) and laid.is_dead_end(draft) }
+
+  tracks = @tracks else return false
+  if draft.stray.is_empty() { return false }
+  tracks.follow(tracks.reached[draft.matched], draft.stray, edit meter).is_empty()
 }
 
 // After any of the changes, in any order, the search takes its draft for the sentence exactly if a
-// real message says it. So no draft is dropped on the way to the sentence.
-pub fn drafts_follow_the_words(sentence: Str, changes: [Change], pressed: [Change]) -> Bool {
+// real message says it. So no draft is dropped on the way to the sentence. It fails only if the
+// budget is spent.
+pub fn drafts_follow_the_words(
+  sentence: Str,
+  changes: [Change],
+  pressed: [Change],
+  budget: Budget,
+) -> Bool {
   require pressed.all(change => changes.has(change))
 
-  claim result
+  claim if succeeds { result }
 
-  target = Target(sentence, changes)
-  var message = Message.new(PageId(0)), draft: Draft? = Draft {}
+  target = Target(sentence, changes, budget)
+  var message = Message.new(PageId(0)), draft: Draft? = Draft {}, meter = Meter(budget)
   for change in pressed {
     invariant if draft is some(kept) {
       target.holds(kept, message.words) and kept.is_open == message.is_open
     } else {
-      not can_spell(target.spots, 0, message.words)
+      target.tracks is some(tracks) and not can_spell(tracks.spots, 0, message.words)
     }
 
-    proof hopeless_for_good(target.spots, message.words, message.is_open, change)
+    if target.tracks is some(tracks) {
+      proof hopeless_for_good(tracks.spots, message.words, message.is_open, change)
+    }
+
     if draft is some(kept) {
       proof draft_keeps_up(target, kept, message.words, change)
       proof only_hopeless_is_dropped(target, kept, message.words, change)
-      draft = target.after(kept, change)
+      next = target.after(kept, change)
+      draft = if target.rules_out(next, edit meter) { none } else { next }
     }
 
     message.act(change, :close)

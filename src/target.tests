@@ -1,10 +1,14 @@
 import ./board { PageId }
 import ./message { Message }
 
+const ample = 1_000_000_000
+
 fn swap_ending(from: Str, to: Str) -> Change { :endings([Ending { from, to }]) }
 
-fn is_hopeful(start: Str, sentence: Str, changes: [Change]) -> Bool {
-  Target(sentence, changes).after(Draft {}, :word(start)) is not none
+fn is_hopeful(start: Str, sentence: Str, changes: [Change], budget: Budget = ample) -> Bool {
+  var meter = Meter(ample)
+  target = Target(sentence, changes, budget)
+  not target.rules_out(target.after(Draft {}, :word(start)), edit meter)
 }
 
 test "without endings, only beginnings of the sentence are kept" {
@@ -21,6 +25,10 @@ test "words may stray if a chain of endings can mend them" {
 test "words may stray for any length if an ending can be taken away again and again" {
   swaps = [swap_ending("s", "")]
   expect is_hopeful("cupsssss", "cup", swaps) and not is_hopeful("cupsst", "cup", swaps)
+}
+
+test "all words are kept if the budget is too small to lay the tracks" {
+  expect is_hopeful("nita", "ninataka maji", [], budget: 0)
 }
 
 // With two letters and short texts, endings often fit and often overlap.
@@ -50,10 +58,11 @@ test "no draft on the way to a sentence is dropped, and each holds the real word
     said.push(message.words)
   }
 
-  target = Target(message.speech(), changes)
-  var draft = Draft {}
+  target = Target(message.speech(), changes, ample)
+  var draft = Draft {}, meter = Meter(ample)
   for at, change in changes {
-    draft = target.after(draft, change) else panic("a hopeful draft was dropped")
+    draft = target.after(draft, change)
+    expect not target.rules_out(draft, edit meter)
     expect concat([message.words[..draft.matched], draft.stray]) == said[at]
   }
 

@@ -26,7 +26,7 @@ spec fn lists_endings(endings: [Ending], change: Change) -> Bool {
 proof fn draft_keeps_up(target: Target, draft: Draft, words: List<u8>, change: Change) {
   require target.holds(draft, words), target.sees_far_enough(change)
 
-  claim if target.after(draft, change) returns some(next) {
+  claim if target.after(draft, change) returns next {
     splice = change.splice(words, draft.is_open)
     target.holds(next, words[..words.size - splice.dropped] + splice.added)
       and next.is_open == splice.is_open
@@ -83,9 +83,20 @@ spec fn covers(spots: [Spot], reached: [Size], bytes: [u8]) -> Bool {
   }
 }
 
-spec fn Target.has_reached_all(self) -> Bool {
-  @reached.size == @sentence.size + 1
-    and every size in 0..=@sentence.size { covers(@spots, @reached[size], @sentence[..size]) }
+spec fn Tracks.has_reached_all(self, sentence: [u8]) -> Bool {
+  @reached.size == sentence.size + 1
+    and every size in 0..=sentence.size { covers(@spots, @reached[size], sentence[..size]) }
+}
+
+spec fn Tracks.are_laid_for(self, sentence: [u8], changes: [Change]) -> Bool {
+  can_spell(@spots, 0, sentence)
+    and @has_reached_all(sentence)
+    and every change in changes { has_detours_for(@spots, change) }
+}
+
+// Whether no track spells a draft's stray bytes.
+spec fn Tracks.is_dead_end(self, draft: Draft) -> Bool {
+  @reached.get(draft.matched) is some(from) and not any_spells(@spots, from, draft.stray)
 }
 
 spec fn is_track(spots: [Spot], start: Int, text: [u8]) -> Bool {
@@ -205,10 +216,15 @@ proof fn hopeless_for_good(spots: [Spot], words: List<u8>, is_open: Bool, change
 }
 
 proof fn only_hopeless_is_dropped(target: Target, draft: Draft, words: List<u8>, change: Change) {
-  require target.holds(draft, words), target.sees_far_enough(change), target.has_reached_all()
+  require target.holds(draft, words), target.sees_far_enough(change)
+  require if target.tracks is some(tracks) { tracks.has_reached_all(target.sentence) }
 
-  claim if target.after(draft, change) returns none {
+  claim if target.tracks is some(tracks)
+      and target.after(draft, change) returns next
+      and tracks.is_dead_end(next) {
     splice = change.splice(words, draft.is_open)
-    not can_spell(target.spots, 0, words[..words.size - splice.dropped] + splice.added)
+    not can_spell(tracks.spots, 0, words[..words.size - splice.dropped] + splice.added)
   }
+
+  draft_keeps_up(target, draft, words, change)
 }
