@@ -28,3 +28,7 @@ test "a mistake in the presses is reported where it is" {
   expect parse_presses("2s\n  1s") fails ParseError { line: 2, column: 3, .. }
   expect parse_presses("1s \{") fails ParseError { line: 1, column: 4, .. }
 }
+
+test "a comment ends with its line, even if that ends in a lone carriage return" {
+  expect parse_presses("0.5s # Nafsi\r1s\r1.5s\r") == [500, 1000, 1500]
+}
