@@ -1,4 +1,4 @@
-import ./sketches { PageName, Sketch }
+import ./sketches { LineEnd, PageName, Sketch }
 
 const sample = """
   scan 1.5s delay 300ms rounds 3  # Amina's settings
@@ -136,4 +136,17 @@ test "a board is written back as it was read, in whatever order its pages are na
   expect parsed.page(parsed.start).name == "home"
   written = parsed.pages.map(page => "page {page.name} {written_choices(parsed, page.choices)}")
   expect written.sorted() == PageName.all.map(page => sketch.page_source(page))
+}
+
+test "however its lines end, a board is the same and has the same line numbers" (
+  sketch: Sketch,
+  ends: [LineEnd; 3],
+) {
+  spread = sketch.source().replace(" button ", "\nbutton ")
+  lines = spread.lines()
+  var text = ""
+  for at, line in lines { text.add(line + ends[at % ends.size].source()) }
+
+  expect parse_board(text) == parse_board(sketch.source())
+  expect mistake(text + "oops") == "{lines.size + 1}:1 expected page"
 }

@@ -105,3 +105,17 @@ fn Sketch.quoted(self, letters: [Letter]) -> Text { "\"{@spelled(letters)}\"" }
 fn Sketch.spelled(self, letters: [Letter]) -> Text {
   letters.map(letter => if letter is :first { @alphabet.first } else { @alphabet.second }).join("")
 }
+
+// What may end a line, with or without a comment.
+pub table LineBreak | source: Str {
+  line_feed         | "\n"
+  carriage_return   | "\r"
+  both              | "\r\n"
+}
+
+pub data LineEnd { has_comment: Bool, line_break: LineBreak }
+
+pub fn LineEnd.source(self) -> Text {
+  comment = if @has_comment { "# 9s \"}" } else { "" }
+  comment + @line_break.source
+}

@@ -1,4 +1,5 @@
 import scan { ParseError }
+import ./sketches { LineEnd }
 
 test "times are in seconds or milliseconds" {
   expect parse_time("2s") == 2000 and parse_time("1.5s") == 1500 and parse_time("0.025s") == 25
@@ -31,4 +32,17 @@ test "a mistake in the presses is reported where it is" {
 
 test "a comment ends with its line, even if that ends in a lone carriage return" {
   expect parse_presses("0.5s # Nafsi\r1s\r1.5s\r") == [500, 1000, 1500]
+}
+
+test "however its lines end, a list has the same presses and line numbers" (ends: List<LineEnd>) {
+  var text = ""
+  for at, end in ends { text.add("{at}ms{end.source()}") }
+
+  expect parse_presses(text) == List.filled_by(ends.size, at => at)
+  _ = parse_presses(text + "oops") catch mistake {
+    expect (mistake.line, mistake.column) == (ends.size + 1, 1)
+    return
+  }
+
+  panic("the mistake was overlooked")
 }
