@@ -38,6 +38,7 @@
   an accent is encoded all count.
 - Times are whole milliseconds, and finer ones are refused. `scan` is from 1ms to 3600s, and `delay`
   is at most 3600s.
+- A line, and so a comment, ends at LF, CR LF or CR.
 - A board's text can't have control characters, and its words have single spaces between them.
 - While the words stray from the sentence, each stray byte adds a step to the cost of trying a button.
 - The budget also runs out if long texts or many endings make the steps cost more, on average, than

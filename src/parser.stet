@@ -14,7 +14,8 @@ type Parser { scanner: Scanner, pages: Map<Text, NamedPage> = Map(), groups: Lis
 type Block { label: Text, opened_at: Size, choices: List<Choice> = [] }
 
 pub fn parse_board(text: Str) -> Board {
-  var parser = Parser { scanner: times.scanner_for(text) }
+  source = times.normalized(text)
+  var parser = Parser { scanner: times.scanner_for(source) }
   timing = parser.timing()
   parser.page()
   while parser.scanner.skip_to_token() is not none { parser.page() }
@@ -213,7 +214,7 @@ fn Parser.quoted(edit self) -> (Text, Size) {
       text.push('\\')
     } else {
       fail match @scanner.peek() {
-        none | some('\n' | '\r') => @scanner.error_at(start, "this has no closing quote")
+        none | some('\n') => @scanner.error_at(start, "this has no closing quote")
         some('\\') => @scanner.error(`a backslash must be followed by " or \`)
         else => @scanner.error("text can't have tabs or other control characters")
       }

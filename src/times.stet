@@ -2,13 +2,16 @@
 import scan { Scanner }
 import ./scanning { Millis }
 
-const word_ends = ascii_set(" \t\r\n#\"\{}")
+const word_ends = ascii_set(" \t\n#\"\{}")
 
-// Boards and lists of presses have the same comments. Some editors begin a file with a byte-order
-// mark.
-pub fn scanner_for(text: Str) -> Scanner {
-  scan.new(text.trim_prefix("\u{feff}"), scan.Comments { line: "#" })
+// Takes out what differs between editors: a byte-order mark, and the way that lines end. A scanner
+// needs this, since it ends comments and counts lines only at line feeds.
+pub fn normalized(text: Str) -> Text {
+  text.trim_prefix("\u{feff}").replace("\r\n", "\n").replace("\r", "\n")
 }
+
+// Boards and lists of presses have the same comments.
+pub fn scanner_for(source: Str) -> Scanner { scan.new(source, scan.Comments { line: "#" }) }
 
 // Returns the next word and where it starts. It's empty before a quote, a brace or the end.
 pub fn next_word(edit scanner: Scanner) -> (Text, Size) {
@@ -46,7 +49,8 @@ pub fn next_time(edit scanner: Scanner) -> (Millis, Size) {
 
 // Reads the times of presses, each counted from the start of the session.
 pub fn parse_presses(text: Str) -> List<Millis> {
-  var scanner = scanner_for(text), presses = List<Millis>()
+  source = normalized(text)
+  var scanner = scanner_for(source), presses = List<Millis>()
   while scanner.skip_to_token() is not none {
     (time, start) = next_time(edit scanner)
     if presses.last() is some(previous) and time < previous {
