@@ -5,6 +5,9 @@ import ./sketches { Sketch, most_choices }
 const swahili: Str = embed "../boards/swahili.board"
 const english: Str = embed "../boards/english.board"
 
+const over_limits =
+  "this board can't say that within the limits, by presses at the middle of each highlight"
+
 fn with_boards(scene: fn()) {
   scenarios.run(main, autostart: false, files: [("swahili", swahili), ("english", english)], scene)
 }
@@ -104,6 +107,14 @@ test "a helper can trade waiting for presses, and limit either" with scenarios {
       == refusal(1, `this board can't say that within the limits (the search got as far as "a")`)
     expect run_command("plan b aa --max-waiting=-1s").exit_code == 2
     expect run_command("plan b aa --max-presses=-1").exit_code == 2
+  })
+}
+
+test "plan doesn't flatly deny a limit that early presses can meet" with scenarios {
+  with_boards(() => {
+    expect run_command("run swahili", input: "2.3s 2.6s").stdout
+      == "ndiyo\n2 presses, 2.6s of waiting\n"
+    expect run_command("plan swahili ndiyo --max-waiting 3s") == refusal(1, over_limits)
   })
 }
 
