@@ -164,3 +164,29 @@ test "whatever run says can be planned within that effort, and run says it again
     expect planned.stdout.ends_with("# {said[0]}\n# {said[1]}\n")
   })
 }
+
+type Gap = Int where 0 <= it <= 20
+type Gaps = List<Gap> where it.size <= 8
+
+test "against presses at any times, a plan loses at most half a step each, and says why" (
+  sketch: Sketch,
+  gaps: Gaps,
+) with scenarios {
+  with_boards(() => {
+    write_file("b", sketch.source())
+    var presses = "", now = 0
+    for gap in gaps {
+      now += gap
+      presses.add("{now}ms ")
+    }
+
+    sentence = run_command("run b", input: presses).stdout.lines()[0]
+    command = "plan b '{sentence}' --max-presses {gaps.size} --max-waiting"
+    expect run_command("{command} {now + gaps.size * (sketch.step / 2)}ms").exit_code == 0
+
+    tight = run_command("{command} {now}ms")
+    if tight.exit_code != 0 {
+      expect tight.exit_code == 1 and tight.stderr.starts_with("oneswitch: {over_limits}")
+    }
+  })
+}
