@@ -3,8 +3,8 @@
 ## Open questions
 - **Should a plan count on presses at the very start of a highlight?** It doesn't, since a person
   can't hit a first millisecond, so the ways in rule 5 are those aimed at the middle. Earlier
-  presses wait up to half a step less each, so `run` can meet a `--max-waiting` that `plan` says
-  can't be met.
+  presses wait up to half a step less each, so `run` can meet a `--max-waiting` that `plan` refuses,
+  and its refusal names the aiming. The Swahili board says "ndiyo" in 2.6s, and plans it in 3.6s.
 - **What should a press do if it comes sooner after the one before than the person's delay?** The
   person can't have seen the new choices yet, so it selects nothing and scanning carries on. It
   still counts as effort.

@@ -83,7 +83,8 @@ fn explain(failure: NotFound, request: Request) -> Stop {
     :impossible => Stop { exit: :no_way, message: "this board can't say that{progress}" }
     :over_limits => Stop {
       exit: :no_way,
-      message: "this board can't say that within the limits{progress}",
+      message: "this board can't say that within the limits, "
+        + "by presses at the middle of each highlight{progress}",
     }
     :out_of_budget => Stop {
       exit: :gave_up,

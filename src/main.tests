@@ -104,7 +104,7 @@ test "a helper can trade waiting for presses, and limit either" with scenarios {
     }
 
     expect run_command("plan b aa --max-waiting 1999ms")
-      == refusal(1, `this board can't say that within the limits (the search got as far as "a")`)
+      == refusal(1, over_limits + ` (the search got as far as "a")`)
     expect run_command("plan b aa --max-waiting=-1s").exit_code == 2
     expect run_command("plan b aa --max-presses=-1").exit_code == 2
   })
