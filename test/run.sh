@@ -67,7 +67,9 @@ expect "an endless search" "$code $(cat out err)" \
 
 # Lost output mustn't look like a sentence that can't be said.
 if [ -w /dev/full ]; then
-  code=0
-  "$PROGRAM" plan small.board maji > /dev/full 2> err || code=$?
-  expect "a full disk" "$code" 4
+  for command in "plan small.board maji" "run small.board presses" --help "plan --help"; do
+    code=0
+    "$PROGRAM" $command > /dev/full 2> err || code=$?
+    expect "$command on a full disk" "$code" 4
+  done
 fi
