@@ -117,8 +117,21 @@ fn plan(board_file: cli.File, sentence: Str, options: Plan) -> Text {
   propose(board, request) catch failure { fail explain(failure, request) }
 }
 
+// Returns the exit code.
+fn print(output: Str) -> u8 {
+  io.write_stdout(output) catch e {
+    return io.report(Exit.lost_output.code, "oneswitch: the output is incomplete: {e}")
+  }
+
+  0
+}
+
 fn main() -> u8 {
-  command = cli.read<Command>("oneswitch") catch e { return cli.report(e) }
+  command = cli.read<Command>("oneswitch", prints_help: false) catch e {
+    if e.reason is :help { return print(e.help.map(line => "{line}\n").join("")) }
+    return cli.report(e)
+  }
+
   output = match command {
     :run(board, presses, options) => run(board, presses?.file(), options)
     :plan(board, sentence, options) => plan(board, sentence, options)
@@ -126,9 +139,5 @@ fn main() -> u8 {
     return io.report(stop.exit.code, "oneswitch: {system.unquoted_line(stop.message)}")
   }
 
-  io.write_stdout(output) catch e {
-    return io.report(Exit.lost_output.code, "oneswitch: the output is incomplete: {e}")
-  }
-
-  0
+  print(output)
 }
