@@ -7,7 +7,12 @@
   and its refusal names the aiming. The Swahili board says "ndiyo" in 2.6s, and plans it in 3.6s.
 - **What should a press do if it comes sooner after the one before than the person's delay?** The
   person can't have seen the new choices yet, so it selects nothing and scanning carries on. It
-  still counts as effort.
+  still counts as effort. The alternative is to select what the earlier scan had highlighted, so
+  that a bounce of the switch would usually repeat a button.
+- **Should a board be refused if a page has no undo button or no way out?** It's accepted, so a
+  person can be stuck on such a page, and rule 2 helps only where the helper put an undo button.
+- **What should a suffix do before there's any word?** It's said by itself, as "?" is, and so is an
+  ending that replaces `""`. It could do nothing instead.
 - **Is the search's budget the computer's work or the person's effort?** Both can be set. Only the
   computer's work is limited by default.
 - **Is the best way the quickest, or the one with the fewest presses?** The quickest, unless the

@@ -137,6 +137,7 @@ no plan is returned without passing that check, and a plan that failed it would 
 - The search as a whole. It's compared with every run of up to five presses on small boards. It's
   also compared with runs of up to twelve (fewer where the board branches a lot) on generated boards
   with nested groups and text that isn't ASCII, with limits, and with budgets that cut it short.
+  Against presses at any times, a plan has to wait no more than half a step longer for each.
 - Whole replays, which are compared with a millisecond-by-millisecond film of the screen.
 - Size: test/run.sh tries a million presses, a 120 KB sentence and a 10,000-word board.
 - That the budget bounds the search's time. test/budget.sh tries boards with many endings, long
