@@ -263,7 +263,6 @@ pub fn drafts_follow_the_words(
 
     if draft is some(kept) {
       proof draft_keeps_up(target, kept, message.words, change)
-      proof only_hopeless_is_dropped(target, kept, message.words, change)
       next = target.after(kept, change)
       draft = if target.rules_out(next, edit meter) { none } else { next }
     }

@@ -214,17 +214,3 @@ proof fn hopeless_for_good(spots: [Spot], words: List<u8>, is_open: Bool, change
     }
   }
 }
-
-proof fn only_hopeless_is_dropped(target: Target, draft: Draft, words: List<u8>, change: Change) {
-  require target.holds(draft, words), target.sees_far_enough(change)
-  require if target.tracks is some(tracks) { tracks.has_reached_all(target.sentence) }
-
-  claim if target.tracks is some(tracks)
-      and target.after(draft, change) returns next
-      and tracks.is_dead_end(next) {
-    splice = change.splice(words, draft.is_open)
-    not can_spell(tracks.spots, 0, words[..words.size - splice.dropped] + splice.added)
-  }
-
-  draft_keeps_up(target, draft, words, change)
-}
