@@ -1,24 +1,9 @@
 # Notes
 
 ## Open questions
-- **Should a plan count on presses at the very start of a highlight?** It doesn't, since a person
-  can't hit a first millisecond, so the ways in rule 5 are those aimed at the middle. Earlier
-  presses wait up to half a step less each, so `run` can meet a `--max-waiting` that `plan` refuses,
-  and its refusal names the aiming. The Swahili board says "ndiyo" in 2.6s, and plans it in 3.6s.
-- **What should a press do if it comes sooner after the one before than the person's delay?** The
-  person can't have seen the new choices yet, so it selects nothing and scanning carries on. It
-  still counts as effort. The alternative is to select what the earlier scan had highlighted, so
-  that a bounce of the switch would usually repeat a button.
-- **Should a board be refused if a page has no undo button or no way out?** It's accepted, so a
-  person can be stuck on such a page, and rule 2 helps only where the helper put an undo button.
-- **What should a suffix do before there's any word?** It's said by itself, as "?" is, and so is an
-  ending that replaces `""`. It could do nothing instead.
-- **Is the search's budget the computer's work or the person's effort?** Both can be set. Only the
-  computer's work is limited by default.
-- **Is the best way the quickest, or the one with the fewest presses?** The quickest, unless the
-  helper asks for the other.
-- **When is a sentence spoken?** The brief names no button for that, so the speech is the words that
-  stand after the last press.
+- **Is a button's line in a survey a total, which may be marked "(may be easier)"?** It isn't
+  marked, since an easier plan might use that button more. Only a sentence's effort and the Total
+  line are. The Compared line never includes such a plan.
 
 ## Rules that must always hold
 1. A press selects what was highlighted when I reacted: the time of the press, less my delay.
@@ -30,8 +15,24 @@
    search gave up or overlooked something.
 6. The effort that's reported is the effort that the presses take, and a plan stays within the
    limits that I gave.
+7. A sentence's effort in a survey is what `plan` gives it alone, whatever else is in the list.
+8. The buttons' presses and waiting add up exactly to the survey's total.
+9. A board never looks better in a comparison because it lost a sentence, or because a search gave
+   up.
 
 ## Other rules
+- A plan counts only on presses at the middle of a highlight, so those are the ways in rule 5.
+  Earlier presses wait up to half a step less each, so `run` can meet a `--max-waiting` that `plan`
+  refuses, and the refusal names the aiming.
+- A press that comes sooner after the last selection than the person's delay selects nothing, and
+  scanning carries on. It still counts as effort.
+- A board is accepted even if a page has no undo button or no way out, so rule 2 helps only where
+  the helper put an undo button.
+- Before there's any word, a suffix is said by itself, and so is an ending that replaces `""`.
+- The budget limits the computer's work, and is the only thing that's limited by default. The
+  person's effort has its own limits.
+- The best way is the quickest, unless the helper asks for the fewest presses.
+- No button speaks a sentence. The speech is the words that stand after the last press.
 - Waiting is all the time from the start to the last press, including the person's delay.
 - A highlight includes its first millisecond, and not the first of the next one.
 - Two presses may have the same time. With no delay, both select something.
@@ -52,3 +53,11 @@
   needs more, the search does without, and is then likelier to run out of budget.
 - Reading the board, listing its routes and printing the plan aren't charged to the budget. They
   take time in proportion to the board or the plan.
+- In a list, `20 x` alone is a count without a sentence. Whatever follows a count is the sentence,
+  even if it begins with `#` or looks like another count.
+- A count may have zeros in front. With a sign, a comma or other spacing around the `x`, it's part
+  of the sentence.
+- The most that a count can be, 1000000, is for one line. Repeats may add up to more.
+- A list with no sentences is a mistake at its line 1, column 1.
+- `--budget` isn't one of the limits that change how a survey words a refusal.
+- What the earlier board can or can't say never changes a survey's exit code.
