@@ -1,0 +1,65 @@
+import ./sketches { LineBreak }
+
+fn listed(text: Str) -> List<Text> {
+  parse_sentences(text).map(sentence => "{sentence.count}: {sentence.text}")
+}
+
+fn mistake(text: Str) -> Text {
+  _ = parse_sentences(text) catch e { return "{e.line}:{e.column}: {e.message}" }
+  "none"
+}
+
+test "blank lines, comments and the blanks around a sentence are dropped" {
+  expect listed("\u{feff}# day\n\n \t\n\t# more\n \tmaji \t\n 2 x \t chai\tmoto \n")
+    == ["1: maji", "2: chai\tmoto"]
+}
+
+test "a repeated sentence keeps its first place, and its counts add up past a line's limit" {
+  expect listed("chai\n1000000 x maji\nMaji\n2 x chai\n1000000 x  maji")
+    == ["3: chai", "2000000: maji", "1: Maji"]
+}
+
+test "whatever follows a count is the sentence" {
+  expect listed("2 x #1\n3 x 4 x a\n5 x x\n{"0".repeat(30)}7 x b # c")
+    == ["2: #1", "3: 4 x a", "5: x", "7: b # c"]
+}
+
+test "what's only like a count is part of the sentence" {
+  line = each(
+    "2",
+    "2 teas",
+    "2 xylophones",
+    "2x a",
+    "2 X a",
+    "2  x a",
+    "2\tx a",
+    "2 x\ta",
+    "x a",
+    "-2 x a",
+    "+2 x a",
+    "1,000 x a",
+    "1.5 x a",
+    "٢ x a",
+    "\u{a0}2 x a",
+    "\u{c}",
+  )
+
+  expect listed(line) == ["1: {line}"]
+}
+
+test "a count that's out of range is a mistake, however long it is" {
+  count = each("0", "000", "1000001", "18446744073709551617")
+  expect mistake("a\n \t{count} x b") == "2:3: a count must be from 1 to 1000000"
+}
+
+test "a count needs a sentence, and so does a list" {
+  expect mistake(each("2 x", "2 x ", "2 x \t\na")) == "1:1: this count has no sentence"
+  expect mistake(each("", "\u{feff}", " \n\n", "# a\n")) == "1:1: this list has no sentences"
+}
+
+test "any line ending ends a sentence or a comment, and counts as one line" {
+  end = each(LineBreak.all).source
+  text = "a{end}# b{end}{end}2 x c{end}"
+  expect listed(text) == ["1: a", "2: c"]
+  expect mistake(text + "0 x d").starts_with("5:1: ")
+}
