@@ -103,7 +103,9 @@ fn plan(board_file: cli.File, sentence: Str, options: Plan) -> Text {
       and asked.max_waiting == options.max_waiting.map(limit => limit.ms())
   }
 
-  claim if succeeds { last propose returned proposed and proposed == result }
+  claim if succeeds {
+    last propose returned proposed and proposed.printed == result
+  }
 
   board = read_board(board_file)
   request = Request {
@@ -114,7 +116,8 @@ fn plan(board_file: cli.File, sentence: Str, options: Plan) -> Text {
     max_waiting: options.max_waiting.map(limit => limit.ms()),
   }
 
-  propose(board, request) catch failure { fail explain(failure, request) }
+  proposal = propose(board, request) catch failure { fail explain(failure, request) }
+  proposal.printed
 }
 
 // Returns the exit code.

@@ -16,3 +16,13 @@ test "the check refuses presses that go over a limit" {
   expect not fulfills(two_words(), request, "0.5s 2.001s")
   expect not fulfills(two_words(), Request { ..request, max_presses: 1 }, "0.5s 2s")
 }
+
+test "a proposal has the presses that it prints, and says whether the budget ran out" {
+  detour = parse_board(
+    `scan 2s page p { button "cups" button "-" ending "s" to "" button "x" button "cup" }`
+  )
+  hurried = propose(detour, Request { sentence: "cup", budget: 5 })
+  expect hurried.presses() == [7000] and not hurried.is_easiest
+  thorough = propose(detour, Request { sentence: "cup", budget: 100 })
+  expect thorough.presses() == [1000, 4000] and thorough.is_easiest
+}
