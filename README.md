@@ -51,6 +51,26 @@ ran out. That mostly happens on boards with a button that takes endings away.
 | 3 | The budget ran out with no way found. There may still be one. |
 | 4 | The output couldn't be written. |
 
+## Surveying a day's talk
+
+`survey BOARD LIST` plans every sentence in a list, which is a file, or `-` for standard input. The
+list has a sentence on each line, which may begin with how often it's said, from 1 to 1000000. Blank
+lines and those that begin with `#` are skipped, and a repeated sentence's counts add up.
+
+    $ printf '10 x ninataka maji\n20 x ndiyo\n5 x ninataka x\n' > day.txt
+    $ out/oneswitch survey boards/swahili.board day.txt
+    10 x ninataka maji: 8 presses, 7.4s of waiting
+    20 x ndiyo: 2 presses, 3.6s of waiting
+    5 x ninataka x: can't be said
+    Total for 30 of 35: 120 presses, 146s of waiting
+
+A line gives the effort of saying its sentence once, and the total weighs each by its count. The
+options of `plan` apply to each sentence by itself. `(may be easier)` marks a plan whose search ran
+out of budget, and a total that includes one.
+
+The exit code is 1 if the board refuses any sentence, or else 3 if the budget ran out on one with no
+way found. The whole report is printed either way. A mistake in the list exits with 2.
+
 ## Writing a board
 
     scan 1s        # how long each choice is highlighted

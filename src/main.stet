@@ -8,15 +8,18 @@ import ./meter { Budget }
 import ./parser
 import ./plan { propose }
 import ./report
-import ./scanning
 import ./search { NotFound, Request }
+import ./sentences
 import ./session
+import ./survey { Row }
+import ./survey_report
 import ./times
 
 // Runs one-switch communication boards, and counts the effort behind each sentence.
 type Command =
   | run(board: cli.File, presses: cli.FileOrDash?, Run)  // print what timed presses say
   | plan(board: cli.File, sentence: Text, Plan)          // find presses that say a sentence
+  | survey(board: cli.File, list: cli.FileOrDash, Plan)  // add up the effort of a list of sentences
 
 data Run {
   trace: Bool,  // list what each press did
@@ -34,11 +37,24 @@ data Plan {
   budget: Budget = 5_000_000,        // give up after N steps of search
 }
 
+fn Plan.request(self, sentence: Str) -> Request {
+  Request {
+    sentence,
+    budget: @budget,
+    least: @least,
+    max_presses: @max_presses,
+    max_waiting: @max_waiting.map(limit => limit.ms()),
+  }
+}
+
+fn Plan.has_limits(self) -> Bool { @max_presses is not none or @max_waiting is not none }
+
 Command is cli.Cli
 Plan is cli.Cli { least as "--least" }
 Run is cli.Cli
 
 table Exit    | code: u8 {
+  success     | 0
   no_way      | 1
   bad_input   | 2
   gave_up     | 3
@@ -59,16 +75,19 @@ fn read_board(file: cli.File) -> Board {
 }
 
 // Reads standard input if there's no file.
-fn read_presses(file: cli.File?) -> List<scanning.Millis> {
+fn read_list<T: Owned>(
+  file: cli.File?,
+  parse: fn(Str) -> List<T> fails scan.ParseError,
+) -> List<T> {
   name = file?.text() else "standard input"
   bytes = io.reader_or_stdin(file?.path()).read_all() catch e { fail bad_input(e.unquoted()) }
   text = bytes.utf8() else fail bad_input("{name}: not UTF-8 text")
-  times.parse_presses(text) catch e { fail mistake_in(name, e) }
+  parse(text) catch e { fail mistake_in(name, e) }
 }
 
 fn run(board_file: cli.File, presses_file: cli.File?, options: Run) -> Text {
   board = read_board(board_file)
-  presses = read_presses(presses_file)
+  presses = read_list(presses_file, times.parse_presses)
   listing = if options.trace { report.listing(board, presses) } else { "" }
   listing + report.outcome(session.replay(board, presses))
 }
@@ -108,25 +127,32 @@ fn plan(board_file: cli.File, sentence: Str, options: Plan) -> Text {
   }
 
   board = read_board(board_file)
-  request = Request {
-    sentence,
-    budget: options.budget,
-    least: options.least,
-    max_presses: options.max_presses,
-    max_waiting: options.max_waiting.map(limit => limit.ms()),
-  }
-
+  request = options.request(sentence)
   proposal = propose(board, request) catch failure { fail explain(failure, request) }
   proposal.printed
 }
 
-// Returns the exit code.
-fn print(output: Str) -> u8 {
+fn survey_exit(rows: [Row]) -> Exit {
+  if rows.any(row => row.outcome is :refused) { return :no_way }
+  if rows.any(row => row.outcome is :gave_up) { :gave_up } else { :success }
+}
+
+fn survey_list(board_file: cli.File, list_file: cli.File?, options: Plan) -> (Text, Exit) {
+  board = read_board(board_file)
+  rows = read_list(list_file, sentences.parse_sentences).map(sentence => {
+    Row { sentence, outcome: survey.outcome_of(board, options.request(sentence.text)) }
+  })
+
+  (survey_report.sentences(rows, options.has_limits()), survey_exit(rows))
+}
+
+// Returns the exit code, which is that of `exit` unless the output is lost.
+fn print(output: Str, exit: Exit = :success) -> u8 {
   io.write_stdout(output) catch e {
     return io.report(Exit.lost_output.code, "oneswitch: the output is incomplete: {e}")
   }
 
-  0
+  exit.code
 }
 
 fn main() -> u8 {
@@ -135,12 +161,13 @@ fn main() -> u8 {
     return cli.report(e)
   }
 
-  output = match command {
-    :run(board, presses, options) => run(board, presses?.file(), options)
-    :plan(board, sentence, options) => plan(board, sentence, options)
+  (output, exit) = match command {
+    :run(board, presses, options) => (run(board, presses?.file(), options), Exit.success)
+    :plan(board, sentence, options) => (plan(board, sentence, options), Exit.success)
+    :survey(board, list, options) => survey_list(board, list.file(), options)
   } catch stop {
     return io.report(stop.exit.code, "oneswitch: {system.unquoted_line(stop.message)}")
   }
 
-  print(output)
+  print(output, exit)
 }

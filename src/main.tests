@@ -190,3 +190,117 @@ test "against presses at any times, a plan loses at most half a step each, and s
     }
   })
 }
+
+const home = """
+  scan 1s
+  delay 300ms
+  page mwanzo \{
+    group "Nafsi" \{ button "ni" prefix open wakati  button "tu" prefix open wakati }
+    button "maji"
+    button "ndiyo"
+    button "hapana"
+    button "Tendua" undo
+  }
+  page wakati \{ button "na" prefix stay  button "taka"  button "penda"  button "Tendua" undo }
+  """
+
+const quick = """
+  scan 1s
+  page home \{
+    group "Quick" \{ button "yes" button "no" }
+    button "tea" button "please" button "yes"
+  }
+  """
+
+// With a budget of 5, "cups" gets its easiest plan, "cup" gets a harder one, and "x x" gets none.
+const detour =
+  `scan 2s page p { button "cups" button "-" ending "s" to "" button "x" button "cup" }`
+
+// Surveys a list on a board, as the files day.txt and a.board.
+fn surveyed(source: Str, list: Str, options: Str = "") -> CommandResult {
+  write_file("a.board", source)
+  write_file("day.txt", list)
+  run_command("survey a.board day.txt {options}")
+}
+
+fn printed(exit_code: u8, lines: [Str]) -> CommandResult {
+  CommandResult { exit_code, stdout: lines.join("\n") + "\n" }
+}
+
+test "a survey gives each sentence's effort, and weighs the total by the counts" with scenarios {
+  with_boards(() => {
+    day = "# A day at home\n10 x ninataka maji\nndiyo\n\n  19 x ndiyo  \n2 x tunapenda maji\n"
+    expect surveyed(home, day) == printed(0, [
+      "10 x ninataka maji: 5 presses, 6s of waiting",
+      "20 x ndiyo: 1 press, 2.8s of waiting",
+      "2 x tunapenda maji: 5 presses, 8s of waiting",
+      "Total for 32 of 32: 80 presses, 132s of waiting",
+    ])
+  })
+}
+
+test "a survey reads standard input, and writes numbers as run does" with scenarios {
+  with_boards(() => {
+    write_file("c.board", `scan 2s page home { button "2" button "teas" button "#1" }`)
+    day = "2 teas\r\n#1 is a comment\r\n1000 x 2 teas\r\nteas #1\r\n1 x #1"
+    expect run_command("survey c.board -", input: day) == printed(0, [
+      "1,001 x 2 teas: 2 presses, 4s of waiting",
+      "1 x teas #1: 2 presses, 8s of waiting",
+      "1 x #1: 1 press, 5s of waiting",
+      "Total for 1,003 of 1,003: 2,005 presses, 4017s of waiting",
+    ])
+  })
+}
+
+test "with any limit, every refusal in a survey is about the limits" with scenarios {
+  with_boards(() => {
+    day = "4 x yes\n2 x no\nplease\n"
+    expect surveyed(quick, day, "--max-presses 1 --max-waiting 3s") == printed(1, [
+      "4 x yes: no way within the limits, aiming at the middle",
+      "2 x no: no way within the limits, aiming at the middle",
+      "1 x please: 1 press, 2.5s of waiting",
+      "Total for 1 of 7: 1 press, 2.5s of waiting",
+    ])
+
+    for limit in ["--max-presses 99", "--max-waiting 99s"] {
+      expect surveyed(quick, "ugali", limit).stdout.lines()[0]
+        == "1 x ugali: no way within the limits, aiming at the middle"
+    }
+
+    expect surveyed(quick, "ugali", "--budget 99").stdout.lines()[0] == "1 x ugali: can't be said"
+  })
+}
+
+test "each sentence has the whole budget, and the report says where it ran out" with scenarios {
+  with_boards(() => {
+    expect surveyed(detour, "x x\n2 x cup\ncups", "--budget 5") == printed(3, [
+      "1 x x x: the budget ran out",
+      "2 x cup: 1 press, 7s of waiting (may be easier)",
+      "1 x cups: 1 press, 1s of waiting",
+      "Total for 3 of 4: 3 presses, 15s of waiting (may be easier)",
+    ])
+
+    expect surveyed(detour, "cup", "--budget 5").exit_code == 0
+    expect surveyed(detour, "x x\ncups", "--budget 5").stdout.ends_with("1s of waiting\n")
+  })
+}
+
+test "a refusal decides the exit code, wherever a spent budget comes" with scenarios {
+  with_boards(() => {
+    for day in ["ugali\ntea tea tea", "tea tea tea\nugali"] {
+      result = surveyed(quick, day, "--budget 5")
+      expect result.exit_code == 1 and result.stdout.contains("tea: the budget ran out\n")
+    }
+  })
+}
+
+test "a mistake in the list gives its place, and no report" with scenarios {
+  with_boards(() => {
+    expect surveyed(quick, "yes\n# never\n0 x no\n")
+      == refusal(2, "day.txt:3:1: a count must be from 1 to 1000000")
+    expect run_command("survey a.board -", input: "# nothing")
+      == refusal(2, "standard input:1:1: this list has no sentences")
+    expect run_command("survey a.board missing") == refusal(2, "missing: no such file or folder")
+    expect run_command("survey a.board").exit_code == 2
+  })
+}

@@ -3,20 +3,27 @@ import unicode
 import ./board { Board, Choice }
 import ./message { Message }
 import ./scanning { Millis }
-import ./session { Effort, Session }
+import ./session { Session }
 import ./times { format_time }
 
 const traced_bytes = 40
 
-pub fn effort_text(effort: Effort) -> Text {
-  presses = effort.presses.with_noun("press", "presses")
-  "{presses}, {format_time(effort.waiting)} of waiting"
+// Numbers are as wide here as a survey's totals.
+pub fn number_text(number: i128) -> Text { number.text().with_commas() }
+
+fn with_noun(number: i128, singular: Str, plural: Str) -> Text {
+  "{number_text(number)} {if number == 1 { singular } else { plural }}"
+}
+
+pub fn effort_text(presses: i128, waiting: i128) -> Text {
+  "{with_noun(presses, "press", "presses")}, {format_time(waiting)} of waiting"
 }
 
 // The speech on one line, and its effort on the next.
 pub fn outcome(session: Session) -> Text {
   too_soon = if session.too_soon > 0 { " ({session.too_soon} too soon)" } else { "" }
-  "{session.message.speech()}\n{effort_text(session.effort)}{too_soon}\n"
+  effort = effort_text(session.effort.presses, session.effort.waiting)
+  "{session.message.speech()}\n{effort}{too_soon}\n"
 }
 
 // A line for each press, with what it did in a comment, so that it can be read back as presses.

@@ -31,8 +31,11 @@ fn parse_time(text: Str) -> Millis? {
   Millis.of(try "{seconds}{fraction.pad_end(3, '0')}".parse_digits(10))
 }
 
-pub fn format_time(time: Millis) -> Text {
-  var fraction = (time % 1000).zero_pad(3)
+// `time` is in milliseconds, and may be a sum that's too large for Millis.
+pub fn format_time(time: i128) -> Text {
+  require time >= 0
+
+  var fraction = Int(time % 1000).zero_pad(3)
   while fraction.ends_with("0") { fraction.truncate(fraction.size - 1) }
   if fraction.is_empty() { "{time / 1000}s" } else { "{time / 1000}.{fraction}s" }
 }
