@@ -71,6 +71,17 @@ out of budget, and a total that includes one.
 The exit code is 1 if the board refuses any sentence, or else 3 if the budget ran out on one with no
 way found. The whole report is printed either way. A mistake in the list exits with 2.
 
+`--against OLD` adds each sentence's result on an earlier board, and a verdict.
+
+| Verdict | Meaning |
+|-|-|
+| `unsure` | Either search ran out of budget, even if it has a plan. |
+| `easier`, `harder`, `same` | By the `--least` measure, with the other breaking ties. |
+| `gained`, `lost`, `neither` | Only this board has a plan, only the earlier one has, or neither has. |
+
+After the total, a line that begins `Compared on` weighs only the easier, harder and same sentences,
+on both boards.
+
 ## Writing a board
 
     scan 1s        # how long each choice is highlighted

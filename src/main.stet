@@ -17,9 +17,9 @@ import ./times
 
 // Runs one-switch communication boards, and counts the effort behind each sentence.
 type Command =
-  | run(board: cli.File, presses: cli.FileOrDash?, Run)  // print what timed presses say
-  | plan(board: cli.File, sentence: Text, Plan)          // find presses that say a sentence
-  | survey(board: cli.File, list: cli.FileOrDash, Plan)  // add up the effort of a list of sentences
+  | run(board: cli.File, presses: cli.FileOrDash?, Run)          // print what timed presses say
+  | plan(board: cli.File, sentence: Text, Plan)                  // find presses that say a sentence
+  | survey(board: cli.File, list: cli.FileOrDash, Plan, Survey)  // add up a list's effort
 
 data Run {
   trace: Bool,  // list what each press did
@@ -49,9 +49,14 @@ fn Plan.request(self, sentence: Str) -> Request {
 
 fn Plan.has_limits(self) -> Bool { @max_presses is not none or @max_waiting is not none }
 
+data Survey {
+  against: cli.File?,  // compare with this earlier board
+}
+
 Command is cli.Cli
 Plan is cli.Cli { least as "--least" }
 Run is cli.Cli
+Survey is cli.Cli { against as "--against OLD" }
 
 table Exit    | code: u8 {
   success     | 0
@@ -137,13 +142,23 @@ fn survey_exit(rows: [Row]) -> Exit {
   if rows.any(row => row.outcome is :gave_up) { :gave_up } else { :success }
 }
 
-fn survey_list(board_file: cli.File, list_file: cli.File?, options: Plan) -> (Text, Exit) {
+fn survey_list(
+  board_file: cli.File,
+  list_file: cli.File?,
+  options: Plan,
+  extras: Survey,
+) -> (Text, Exit) {
   board = read_board(board_file)
+  old_board = extras.against.map(file => read_board(file))
   rows = read_list(list_file, sentences.parse_sentences).map(sentence => {
-    Row { sentence, outcome: survey.outcome_of(board, options.request(sentence.text)) }
+    request = options.request(sentence.text)
+    before = old_board.map(earlier => survey.outcome_of(earlier, request))
+    Row { sentence, outcome: survey.outcome_of(board, request), before }
   })
 
-  (survey_report.sentences(rows, options.has_limits()), survey_exit(rows))
+  var output = survey_report.sentences(rows, options.least, options.has_limits())
+  if old_board is not none { output.add(survey_report.compared_line(rows)) }
+  (output, survey_exit(rows))
 }
 
 // Returns the exit code, which is that of `exit` unless the output is lost.
@@ -164,7 +179,7 @@ fn main() -> u8 {
   (output, exit) = match command {
     :run(board, presses, options) => (run(board, presses?.file(), options), Exit.success)
     :plan(board, sentence, options) => (plan(board, sentence, options), Exit.success)
-    :survey(board, list, options) => survey_list(board, list.file(), options)
+    :survey(board, list, options, extras) => survey_list(board, list.file(), options, extras)
   } catch stop {
     return io.report(stop.exit.code, "oneswitch: {system.unquoted_line(stop.message)}")
   }

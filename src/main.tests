@@ -304,3 +304,71 @@ test "a mistake in the list gives its place, and no report" with scenarios {
     expect run_command("survey a.board").exit_code == 2
   })
 }
+
+const rearranged = """
+  scan 1s
+  delay 300ms
+  page mwanzo \{
+    button "ndiyo"
+    button "maji"
+    group "Nafsi" \{ button "ni" prefix open wakati  button "tu" prefix open wakati }
+    button "chai"
+    button "Tendua" undo
+  }
+  page wakati \{ button "na" prefix stay  button "taka"  button "penda"  button "Tendua" undo }
+  """
+
+const earlier_quick =
+  `scan 1s page home { button "please" group "Quick" { button "yes" button "tea" } button "no" }`
+
+test "a comparison weighs only the sentences that both boards can say" with scenarios {
+  with_boards(() => {
+    write_file("old.board", home)
+    day = "10 x ninataka maji\n20 x ndiyo\n4 x maji\n15 x hapana\n5 x chai\nugali\n"
+    expect surveyed(rearranged, day, "--against old.board") == printed(1, [
+      "10 x ninataka maji: 5 presses, 8s of waiting; before: 5 presses, 6s of waiting; harder",
+      "20 x ndiyo: 1 press, 0.8s of waiting; before: 1 press, 2.8s of waiting; easier",
+      "4 x maji: 1 press, 1.8s of waiting; before: 1 press, 1.8s of waiting; same",
+      "15 x hapana: can't be said; before: 1 press, 3.8s of waiting; lost",
+      "5 x chai: 1 press, 3.8s of waiting; before: can't be said; gained",
+      "1 x ugali: can't be said; before: can't be said; neither",
+      "Total for 39 of 55: 79 presses, 122.2s of waiting",
+      "Compared on 34: 74 presses, 103.2s of waiting; before: 74 presses, 123.2s of waiting",
+    ])
+
+    expect surveyed(rearranged, "chai", "--against old.board").exit_code == 0
+  })
+}
+
+test "with no budget, nothing is compared" with scenarios {
+  with_boards(() => {
+    write_file("b.board", earlier_quick)
+    expect surveyed(quick, "2 x yes\nno\n", "--budget 0 --against b.board") == printed(3, [
+      "2 x yes: the budget ran out; before: the budget ran out; unsure",
+      "1 x no: the budget ran out; before: the budget ran out; unsure",
+      "Total for 0 of 3: 0 presses, 0s of waiting",
+      "Compared on 0: 0 presses, 0s of waiting; before: 0 presses, 0s of waiting",
+    ])
+  })
+}
+
+test "a board gains nothing from a search that gave up on the earlier one" with scenarios {
+  with_boards(() => {
+    write_file("old.board", detour)
+    plain = `scan 2s page p { button "cup" button "x" }`
+    expect surveyed(plain, "cup\nx x", "--budget 5 --against old.board") == printed(0, [
+      "1 x cup: 1 press, 1s of waiting; before: 1 press, 7s of waiting (may be easier); unsure",
+      "1 x x x: 2 presses, 6s of waiting; before: the budget ran out; unsure",
+      "Total for 2 of 2: 3 presses, 7s of waiting",
+      "Compared on 0: 0 presses, 0s of waiting; before: 0 presses, 0s of waiting",
+    ])
+  })
+}
+
+test "a mistake in the earlier board gives its place, and no report" with scenarios {
+  with_boards(() => {
+    write_file("broken", "scan 1s\npage a \{ button \"b\" go c }")
+    expect surveyed(quick, "yes", "--against broken")
+      == refusal(2, "broken:2:24: there's no page called c")
+  })
+}

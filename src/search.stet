@@ -31,8 +31,9 @@ pub fn Request.allows(self, effort: Effort) -> Bool {
   true
 }
 
-fn Request.rank(self, effort: Effort) -> (Int, Int) {
-  match @least {
+// The easier of two efforts has the lower rank.
+pub fn Measure.rank(self, effort: Effort) -> (Int, Int) {
+  match self {
     :waiting => (effort.waiting, effort.presses)
     :presses => (effort.presses, effort.waiting)
   }
@@ -147,7 +148,7 @@ fn Search.offer(edit self, take state: State, effort: Effort, last: (Size, Size)
   } else if state.draft.stray.size > @pass.max_stray {
     @pass.has_met_max_stray = true
   } else {
-    @pass.queue.push(Way { state, effort, rank: @request.rank(effort), last }, is_easier)
+    @pass.queue.push(Way { state, effort, rank: @request.least.rank(effort), last }, is_easier)
   }
 }
 

@@ -16,6 +16,14 @@ pub fn Plan.effort(self) -> Effort {
 // Only `gave_up` leaves open whether the board can say the sentence.
 pub type Outcome = planned(Plan) | refused | gave_up
 
+pub fn Outcome.ran_out_of_budget(self) -> Bool {
+  match self {
+    :planned(planned) => not planned.is_easiest
+    :refused => false
+    :gave_up => true
+  }
+}
+
 pub fn outcome_of(board: Board, request: Request) -> Outcome {
   proposal = propose(board, request) catch failure {
     return match failure.reason {
@@ -27,7 +35,8 @@ pub fn outcome_of(board: Board, request: Request) -> Outcome {
   :planned(Plan { presses: proposal.presses(), is_easiest: proposal.is_easiest })
 }
 
-pub data Row { sentence: Sentence, outcome: Outcome }
+// `before` is the outcome on an earlier board, if one was given.
+pub data Row { sentence: Sentence, outcome: Outcome, before: Outcome? }
 
 // How often something is done, and the effort of all those times. A long list on a slow board can
 // add up to more than an Int holds.

@@ -1,13 +1,21 @@
 // The text that the survey command prints.
+import ./comparison
 import ./report { effort_text, number_text }
+import ./search { Measure }
 import ./survey { Outcome, Row }
 
 // A line for each sentence, and then the total.
-pub fn sentences(rows: [Row], has_limits: Bool) -> Text {
+pub fn sentences(rows: [Row], least: Measure, has_limits: Bool) -> Text {
   var lines = ""
   for row in rows {
     lines.add("{number_text(row.sentence.count)} x {row.sentence.text}: ")
-    lines.add("{outcome_text(row.outcome, has_limits)}\n")
+    lines.add(outcome_text(row.outcome, has_limits))
+    if row.before is some(before) {
+      verdict = comparison.verdict(row.outcome, before, least)
+      lines.add("; before: {outcome_text(before, has_limits)}; {verdict.name}")
+    }
+
+    lines.add("\n")
   }
 
   lines + total_line(rows)
@@ -35,4 +43,11 @@ fn total_line(rows: [Row]) -> Text {
   is_easiest = not rows.any(row => row.outcome is :planned(plan) and not plan.is_easiest)
   effort = effort_text(total.presses, total.waiting) + caveat(is_easiest)
   "Total for {number_text(total.times)} of {number_text(listed)}: {effort}\n"
+}
+
+pub fn compared_line(rows: [Row]) -> Text {
+  totals = comparison.totals(rows)
+  now = effort_text(totals.now.presses, totals.now.waiting)
+  before = effort_text(totals.before.presses, totals.before.waiting)
+  "Compared on {number_text(totals.now.times)}: {now}; before: {before}\n"
 }
