@@ -82,6 +82,11 @@ way found. The whole report is printed either way. A mistake in the list exits w
 After the total, a line that begins `Compared on` weighs only the easier, harder and same sentences,
 on both boards.
 
+`--buttons` ends the report with a line for each button except undo, with the most waiting first. A
+button's effort includes selecting its groups, and the lines add up to the total.
+
+    mwanzo > Haraka > ndiyo: 20 uses, 40 presses, 72s of waiting
+
 ## Writing a board
 
     scan 1s        # how long each choice is highlighted

@@ -6,6 +6,10 @@ import ./words { Change }
 pub type PageId = distinct Int
 pub type GroupId = distinct Int
 
+// How many buttons come before one in the board's text. Pages and groups are listed in other
+// orders.
+pub type ButtonId = distinct Int
+
 // Which page shows after a button.
 pub type Move =
   | close  // A temporary page closes, and any other stays.
@@ -14,7 +18,7 @@ pub type Move =
   | open(PageId)  // This page shows as a temporary one, in place of any other temporary page.
 
 pub type Action = act(Change, Move) | undo
-pub data Button { label: Text, action: Action }
+pub data Button { id: ButtonId, label: Text, action: Action }
 
 pub type Choice = group(GroupId) | button(Button)
 pub type Choices = List<Choice> where it.size > 0

@@ -14,6 +14,7 @@ import ./session
 import ./survey { Row }
 import ./survey_report
 import ./times
+import ./usage
 
 // Runs one-switch communication boards, and counts the effort behind each sentence.
 type Command =
@@ -51,6 +52,7 @@ fn Plan.has_limits(self) -> Bool { @max_presses is not none or @max_waiting is n
 
 data Survey {
   against: cli.File?,  // compare with this earlier board
+  buttons: Bool,       // show how much of the effort goes on each button
 }
 
 Command is cli.Cli
@@ -158,6 +160,10 @@ fn survey_list(
 
   var output = survey_report.sentences(rows, options.least, options.has_limits())
   if old_board is not none { output.add(survey_report.compared_line(rows)) }
+  if extras.buttons {
+    output.add("\n" + survey_report.buttons(usage.by_button(board, rows)))
+  }
+
   (output, survey_exit(rows))
 }
 

@@ -372,3 +372,66 @@ test "a mistake in the earlier board gives its place, and no report" with scenar
       == refusal(2, "broken:2:24: there's no page called c")
   })
 }
+
+test "--buttons lists where the effort goes, with the most waiting first" with scenarios {
+  with_boards(() => {
+    day = "10 x ninataka maji\n20 x ndiyo\n5 x ninataka chai\n3 x maji maji\n"
+    expect surveyed(home, day, "--buttons") == printed(1, [
+      "10 x ninataka maji: 5 presses, 6s of waiting",
+      "20 x ndiyo: 1 press, 2.8s of waiting",
+      "5 x ninataka chai: can't be said",
+      "3 x maji maji: 2 presses, 3.6s of waiting",
+      "Total for 33 of 38: 76 presses, 126.8s of waiting",
+      "",
+      "mwanzo > ndiyo: 20 uses, 20 presses, 56s of waiting",
+      "mwanzo > maji: 16 uses, 16 presses, 28.8s of waiting",
+      "wakati > taka: 10 uses, 10 presses, 18s of waiting",
+      "mwanzo > Nafsi > ni: 10 uses, 20 presses, 16s of waiting",
+      "wakati > na: 10 uses, 10 presses, 8s of waiting",
+      "mwanzo > Nafsi > tu: 0 uses, 0 presses, 0s of waiting",
+      "mwanzo > hapana: 0 uses, 0 presses, 0s of waiting",
+      "wakati > penda: 0 uses, 0 presses, 0s of waiting",
+    ])
+  })
+}
+
+test "the fewest presses decide the verdicts and the buttons that are used" with scenarios {
+  with_boards(() => {
+    write_file("b.board", earlier_quick)
+    options = "--least presses --buttons --against b.board"
+    expect surveyed(quick, "3 x yes\n2 x no\ntea please\n", options) == printed(0, [
+      "3 x yes: 1 press, 3.5s of waiting; before: 2 presses, 2s of waiting; easier",
+      "2 x no: 2 presses, 2s of waiting; before: 1 press, 2.5s of waiting; harder",
+      "1 x tea please: 2 presses, 4s of waiting; before: 3 presses, 3.5s of waiting; easier",
+      "Total for 6 of 6: 9 presses, 18.5s of waiting",
+      "Compared on 6: 9 presses, 18.5s of waiting; before: 11 presses, 14.5s of waiting",
+      "",
+      "home > yes: 3 uses, 3 presses, 10.5s of waiting",
+      "home > Quick > no: 2 uses, 4 presses, 4s of waiting",
+      "home > please: 1 use, 1 press, 2.5s of waiting",
+      "home > tea: 1 use, 1 press, 1.5s of waiting",
+      "home > Quick > yes: 0 uses, 0 presses, 0s of waiting",
+    ])
+  })
+}
+
+test "buttons that look alike keep separate lines" with scenarios {
+  with_boards(() => {
+    twins = `scan 2s page p { button "a" button "a" button "a" word "b" }`
+    expect surveyed(twins, "1000 x a b", "--buttons").stdout.lines()[3..] == [
+      "p > a: 1,000 uses, 1,000 presses, 5000s of waiting",
+      "p > a: 1,000 uses, 1,000 presses, 1000s of waiting",
+      "p > a: 0 uses, 0 presses, 0s of waiting",
+    ]
+  })
+}
+
+test "a plan that may not be the easiest still counts for its buttons" with scenarios {
+  with_boards(() => {
+    expect surveyed(detour, "2 x cup", "--budget 5 --buttons").stdout.lines()[1..4] == [
+      "Total for 2 of 2: 2 presses, 14s of waiting (may be easier)",
+      "",
+      "p > cup: 2 uses, 2 presses, 14s of waiting",
+    ]
+  })
+}

@@ -1,6 +1,8 @@
 // Reads the board language, which README.md describes. Each mistake is a scan.ParseError.
 import scan { Scanner }
-import ./board { Action, Board, Button, Choice, Choices, Group, GroupId, Move, Page, PageId }
+import ./board {
+  Action, Board, Button, ButtonId, Choice, Choices, Group, GroupId, Move, Page, PageId,
+}
 import ./scanning { Delay, Rounds, Step, Timing }
 import ./times { next_time, next_word }
 import ./words { Change, Ending, Phrase, WordPart }
@@ -8,7 +10,12 @@ import ./words { Change, Ending, Phrase, WordPart }
 // A page gets its id when it's first named, which may be before it's defined.
 type NamedPage { id: PageId, named_at: Size, choices: Choices? = none }
 
-type Parser { scanner: Scanner, pages: Map<Text, NamedPage> = Map(), groups: List<Group> = [] }
+type Parser {
+  scanner: Scanner,
+  pages: Map<Text, NamedPage> = Map(),
+  groups: List<Group> = [],
+  button_count: Int = 0,
+}
 
 // A page or a group whose closing brace hasn't come yet.
 type Block { label: Text, opened_at: Size, choices: List<Choice> = [] }
@@ -148,7 +155,9 @@ fn Parser.button(edit self) -> Button {
     :act(change else :nothing, move else :close)
   }
 
-  Button { label, action }
+  id = ButtonId(@button_count)
+  @button_count += 1
+  Button { id, label, action }
 }
 
 fn Parser.change(edit self, label: Str, label_start: Size) -> Change? {

@@ -30,8 +30,11 @@ test "a board has its timing, pages and nested groups" {
   expect parsed.page(parsed.start).name == "home" and parsed.page(PageId(1)).name == "tense"
   expect parsed.pages[0].choices[0] is :group(who) and parsed.group(who).label == "Who"
   expect parsed.groups.map(group => (group.label, group.choices.size)) == [("Me", 1), ("Who", 2)]
-  expect parsed.groups[0].choices[0]
-    == :button(Button { label: "ni", action: :act(:prefix("ni"), :open(PageId(1))) })
+  expect parsed.groups[0].choices[0] == :button(Button {
+    id: ButtonId(0),
+    label: "ni",
+    action: :act(:prefix("ni"), :open(PageId(1))),
+  })
 }
 
 test "there's no delay and there are two rounds unless the board says so" {

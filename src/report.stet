@@ -11,7 +11,7 @@ const traced_bytes = 40
 // Numbers are as wide here as a survey's totals.
 pub fn number_text(number: i128) -> Text { number.text().with_commas() }
 
-fn with_noun(number: i128, singular: Str, plural: Str) -> Text {
+pub fn with_noun(number: i128, singular: Str, plural: Str) -> Text {
   "{number_text(number)} {if number == 1 { singular } else { plural }}"
 }
 

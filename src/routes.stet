@@ -75,3 +75,18 @@ pub fn presses_along(routes: [Route], route: Size, start: Millis) -> List<Millis
 
   presses.reversed()
 }
+
+// Returns the labels that one of the routes selects, from the top of the page.
+pub fn labels_along(board: Board, routes: [Route], route: Size) -> List<Text> {
+  var labels = List<Text>(), next: Size? = route
+  while next is some(at) {
+    labels.push(match routes[at].choice {
+      :group(group) => board.group(group).label
+      :button(button) => button.label
+    })
+
+    next = routes[at].via
+  }
+
+  labels.reversed()
+}

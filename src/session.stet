@@ -10,6 +10,10 @@ pub fn Effort.plus(self, more: Effort) -> Effort {
   Effort { presses: @presses + more.presses, waiting: @waiting + more.waiting }
 }
 
+pub fn Effort.minus(self, part: Effort) -> Effort {
+  Effort { presses: @presses - part.presses, waiting: @waiting - part.waiting }
+}
+
 pub type Session {
   pub readonly message: Message,
   pub readonly effort: Effort = Effort {},

@@ -1,8 +1,9 @@
 // The text that the survey command prints.
 import ./comparison
-import ./report { effort_text, number_text }
+import ./report { effort_text, number_text, with_noun }
 import ./search { Measure }
 import ./survey { Outcome, Row }
+import ./usage { Usage }
 
 // A line for each sentence, and then the total.
 pub fn sentences(rows: [Row], least: Measure, has_limits: Bool) -> Text {
@@ -50,4 +51,15 @@ pub fn compared_line(rows: [Row]) -> Text {
   now = effort_text(totals.now.presses, totals.now.waiting)
   before = effort_text(totals.before.presses, totals.before.waiting)
   "Compared on {number_text(totals.now.times)}: {now}; before: {before}\n"
+}
+
+pub fn buttons(usages: [Usage]) -> Text {
+  var lines = ""
+  for usage in usages {
+    uses = with_noun(usage.tally.times, "use", "uses")
+    effort = effort_text(usage.tally.presses, usage.tally.waiting)
+    lines.add("{usage.path.join(" > ")}: {uses}, {effort}\n")
+  }
+
+  lines
 }
