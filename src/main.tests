@@ -1,6 +1,7 @@
 // These tests run the real main on a simulated machine.
 import server/scenarios { CommandResult, run_command, write_file }
-import ./sketches { Sketch, most_choices }
+import ./by_hand
+import ./sketches { Items, Sketch, most_choices }
 
 const swahili: Str = embed "../boards/swahili.board"
 const english: Str = embed "../boards/english.board"
@@ -433,5 +434,53 @@ test "a plan that may not be the easiest still counts for its buttons" with scen
       "",
       "p > cup: 2 uses, 2 presses, 14s of waiting",
     ]
+  })
+}
+
+type LineCount = Int where 1 <= it <= 1_000_000
+data ListLine { count: LineCount, walk: Walk, is_from_old_board: Bool }
+type SearchBudget = Int where 0 <= it <= 2000
+
+test "a survey is what a helper would get by adding up each sentence's own plan" (
+  sketch: Sketch,
+  old_second_page: Items,
+  moved: Position,
+  lines: [ListLine; 5],
+  least: search.Measure,
+  budget: SearchBudget,
+  max_presses: Position?,
+) with scenarios {
+  with_boards(() => {
+    var old_sketch = Sketch { ..sketch, second: old_second_page }
+    old_sketch.home.swap(0, moved % most_choices)
+    write_file("new", sketch.source())
+    write_file("old", old_sketch.source())
+
+    var list = "", counts = Map<Text, Int>()
+    for line in lines {
+      var presses = "", now = 0
+      for position in line.walk {
+        now += sketch.wait_for(position)
+        presses.add("{now}ms ")
+      }
+
+      speaker = if line.is_from_old_board { "old" } else { "new" }
+      said = run_command("run {speaker}", input: presses).stdout.lines()[0]
+      sentence = if said.is_empty() { sketch.alphabet.first } else { said }
+      list.add("{line.count} x {sentence}\n")
+      counts.get_or_insert(sentence, 0) += line.count
+    }
+
+    limit = if max_presses is some(most) { "--max-presses {most}" } else { "" }
+    options = "--least {least.name} --budget {budget} {limit}"
+    entries = counts.map((sentence, count) => by_hand.Entry {
+      sentence,
+      count,
+      planned: run_command("plan new '{sentence}' {options}"),
+      before: run_command("plan old '{sentence}' {options}"),
+    })
+
+    expect run_command("survey new - --against old --buttons {options}", input: list)
+      == by_hand.survey(sketch, entries, least.name, max_presses is not none)
   })
 }
