@@ -26,6 +26,17 @@ expect "a long trace" "$("$PROGRAM" run small.board presses --trace | grep -c bu
 # About the longest sentence that fits in a command's argument.
 round_trip small.board "$(repeat 24000 'maji ')maji"
 
+# A million lines with the largest count, on the slowest board. The total is too large for 64 bits.
+echo 'scan 3600s delay 3600s page home { button "chai" button "maji" }' > slow.board
+repeat 1000000 '1000000 x maji maji\n' > day
+expect "a long list" "$("$PROGRAM" survey slow.board - --against slow.board --buttons < day | sed 1d)" \
+  "Total for 1,000,000,000,000 of 1,000,000,000,000: 2,000,000,000,000 presses, 18000000000000000s of waiting
+Compared on 1,000,000,000,000: 2,000,000,000,000 presses, 18000000000000000s of waiting; \
+before: 2,000,000,000,000 presses, 18000000000000000s of waiting
+
+home > maji: 2,000,000,000,000 uses, 2,000,000,000,000 presses, 18000000000000000s of waiting
+home > chai: 0 uses, 0 presses, 0s of waiting"
+
 # Ten thousand words, on a hundred temporary pages.
 awk 'BEGIN {
   print "scan 1s delay 250ms page home {"
@@ -42,6 +53,10 @@ awk 'BEGIN {
   }
 }' > wide.board
 round_trip wide.board "$(repeat 20 'w9999 w000 w424s ')w1234"
+awk 'BEGIN { for (n = 100; n < 600; n++) print "w" n, "w9" n }' > day
+"$PROGRAM" survey wide.board day --buttons > out
+expect "a wide survey" "$(grep -c ' x ' out) $(grep -c ' > ' out) $(grep -c ': 1 use,' out)" \
+  "500 10101 1000"
 
 # Groups that nest far deeper than a stack could.
 {
@@ -51,6 +66,8 @@ round_trip wide.board "$(repeat 20 'w9999 w000 w424s ')w1234"
   repeat 200001 '} '
 } > deep.board
 round_trip deep.board deep
+expect "a deep survey" "$(echo deep | "$PROGRAM" survey deep.board - --buttons | sed -n 4p)" \
+  "home$(repeat 200000 ' > g') > deep: 1 use, 200,001 presses, 100000.5s of waiting"
 
 # Any letter can be rubbed out here, so nothing is hopeless and the whole default budget is used.
 awk 'BEGIN {
@@ -67,7 +84,8 @@ expect "an endless search" "$code $(cat out err)" \
 
 # Lost output mustn't look like a sentence that can't be said.
 if [ -w /dev/full ]; then
-  for command in "plan small.board maji" "run small.board presses" --help "plan --help"; do
+  for command in "plan small.board maji" "run small.board presses" "survey small.board day" \
+    --help "plan --help"; do
     code=0
     "$PROGRAM" $command > /dev/full 2> err || code=$?
     expect "$command on a full disk" "$code" 4
