@@ -2,7 +2,7 @@
 
 A language for communication boards that people use with one switch, as a highlight moves past the
 choices. The command replays timed presses and prints what they say. It also finds presses that say
-a given sentence, so a helper can see what that sentence costs on a board.
+a given sentence, so a helper can see what that sentence, or a whole day's talk, costs on a board.
 
 Build it with `stet release -o out/oneswitch`. boards/ has a Swahili and an English board to start
 from.
@@ -65,8 +65,8 @@ lines and those that begin with `#` are skipped, and a repeated sentence's count
     Total for 30 of 35: 120 presses, 146s of waiting
 
 A line gives the effort of saying its sentence once, and the total weighs each by its count. The
-options of `plan` apply to each sentence by itself. `(may be easier)` marks a plan whose search ran
-out of budget, and a total that includes one.
+options of `plan` apply to each sentence by itself, so a survey takes as long as all of its plans.
+`(may be easier)` marks a plan whose search ran out of budget, and a total that includes one.
 
 The exit code is 1 if the board refuses any sentence, or else 3 if the budget ran out on one with no
 way found. The whole report is printed either way. A mistake in the list exits with 2.
@@ -80,7 +80,7 @@ way found. The whole report is printed either way. A mistake in the list exits w
 | `gained`, `lost`, `neither` | Only this board has a plan, only the earlier one has, or neither has. |
 
 After the total, a line that begins `Compared on` weighs only the easier, harder and same sentences,
-on both boards.
+on both boards. A lost sentence is on neither side of that line, so look for `lost` too.
 
 `--buttons` ends the report with a line for each button except undo, with the most waiting first. A
 button's effort includes selecting its groups, and the lines add up to the total.
@@ -162,19 +162,31 @@ start.
   never dropped while it could still become the sentence. If a pass of the search stops for its
   budget, the result is "the budget ran out" or a plan whose last line says so. That the search puts
   these parts together, and so finds the easiest way whenever there is one, is only tested.
+- **Surveys.** Once the list has been read, each sentence gets the plan that `plan` finds for it
+  alone, on each board, and a search that gave up never becomes a refusal. The total is those plans'
+  efforts, weighed by the counts.
+- **Comparisons.** Each verdict is as its table says. Both sides of the Compared line weigh just the
+  sentences whose searches finished with a plan on both boards. So it shows fewer presses, or less
+  waiting, only if one of those sentences got easier by that measure.
 
 **Checked on every call:** before a plan is printed, its text is read back and replayed. It has to
 say exactly the sentence, with no more presses or waiting than the options allow. It's proved that
-no plan is returned without passing that check, and a plan that failed it would be a panic.
+no plan is returned without passing that check, and a plan that failed it would be a panic. Plans
+in a survey pass the same check. `--buttons` also checks that each plan ends with a button, and
+presses only those that it lists. Given that, it's proved that the buttons' presses and waiting add
+up to the total.
 
 **Only tested:**
-- Reading boards, times and the command line, the printed text, and the program's exit codes.
+- Reading boards, times, lists and the command line, the printed text, and the program's exit codes.
   Generated boards are read and written back, and are planned and run through the command line.
+- Which button a survey charges for each press, and the order of the buttons. Whole surveys of
+  generated boards are compared with adding up what `plan` prints for each sentence.
 - The search as a whole. It's compared with every run of up to five presses on small boards. It's
   also compared with runs of up to twelve (fewer where the board branches a lot) on generated boards
   with nested groups and text that isn't ASCII, with limits, and with budgets that cut it short.
   Against presses at any times, a plan has to wait no more than half a step longer for each.
 - Whole replays, which are compared with a millisecond-by-millisecond film of the screen.
-- Size: test/run.sh tries a million presses, a 120 KB sentence and a 10,000-word board.
+- Size: test/run.sh tries a million presses, a 120 KB sentence, a 10,000-word board and a list of a
+  million lines.
 - That the budget bounds the search's time. test/budget.sh tries boards with many endings, long
   texts and many choices.

@@ -9,7 +9,7 @@ import ./parser
 import ./plan { propose }
 import ./report
 import ./search { NotFound, Request }
-import ./sentences
+import ./sentences { Sentence }
 import ./session
 import ./survey { Row }
 import ./survey_report
@@ -139,6 +139,27 @@ fn plan(board_file: cli.File, sentence: Str, options: Plan) -> Text {
   proposal.printed
 }
 
+fn plan_each(board: Board, old_board: Board?, list: [Sentence], options: Plan) -> List<Row> {
+  // Each sentence is planned by itself, with all of the limits and the budget, on each board.
+  claim result.size == list.size
+  claim every at, row in result {
+    request = options.request(list[at].text)
+    row.sentence == list[at]
+      and row.outcome == survey.outcome_of(board, request)
+      and if old_board is some(earlier) {
+        row.before == survey.outcome_of(earlier, request)
+      } else {
+        row.before is none
+      }
+  }
+
+  list.map(sentence => {
+    request = options.request(sentence.text)
+    before = old_board.map(earlier => survey.outcome_of(earlier, request))
+    Row { sentence, outcome: survey.outcome_of(board, request), before }
+  })
+}
+
 fn survey_exit(rows: [Row]) -> Exit {
   if rows.any(row => row.outcome is :refused) { return :no_way }
   if rows.any(row => row.outcome is :gave_up) { :gave_up } else { :success }
@@ -152,11 +173,7 @@ fn survey_list(
 ) -> (Text, Exit) {
   board = read_board(board_file)
   old_board = extras.against.map(file => read_board(file))
-  rows = read_list(list_file, sentences.parse_sentences).map(sentence => {
-    request = options.request(sentence.text)
-    before = old_board.map(earlier => survey.outcome_of(earlier, request))
-    Row { sentence, outcome: survey.outcome_of(board, request), before }
-  })
+  rows = plan_each(board, old_board, read_list(list_file, sentences.parse_sentences), options)
 
   var output = survey_report.sentences(rows, options.least, options.has_limits())
   if old_board is not none { output.add(survey_report.compared_line(rows)) }

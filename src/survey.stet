@@ -2,9 +2,10 @@
 import ./board { Board }
 import ./plan { propose }
 import ./scanning { Millis }
-import ./search { Request }
+import ./search { NotFound, Request }
 import ./sentences { Count, Sentence }
 import ./session { Effort }
+import ./times
 
 // `is_easiest` is false if the budget ran out before every easier way had been ruled out.
 pub data Plan { presses: List<Millis>, is_easiest: Bool }
@@ -25,6 +26,18 @@ pub fn Outcome.ran_out_of_budget(self) -> Bool {
 }
 
 pub fn outcome_of(board: Board, request: Request) -> Outcome {
+  // The outcome is what the plan command gets for the same request, with the presses that it
+  // prints.
+  claim propose.calls.size == 1
+  claim before propose(on, asked) { on == board and asked == request }
+  claim (result is :planned(_)) == (propose never failed)
+  claim (result is :gave_up) == (propose failed NotFound { reason: :out_of_budget, .. })
+  claim every propose(_, _) returned proposed {
+    result is :planned(planned)
+      and planned.presses == times.parse_presses(proposed.printed)
+      and planned.is_easiest == proposed.is_easiest
+  }
+
   proposal = propose(board, request) catch failure {
     return match failure.reason {
       :impossible | :over_limits => :refused
@@ -48,8 +61,29 @@ pub fn Tally.add(edit self, count: Count, effort: Effort) {
   @waiting += i128(count) * effort.waiting
 }
 
+// What a sentence adds to a total, worked out from its presses alone.
+pub spec fn weighed_presses(count: Int, outcome: Outcome?) -> Int {
+  if outcome is some(:planned(planned)) { count * planned.presses.size } else { 0 }
+}
+
+pub spec fn weighed_waiting(count: Int, outcome: Outcome?) -> Int {
+  if outcome is some(:planned(planned)) { count * (planned.presses.last() else 0) } else { 0 }
+}
+
+pub spec fn total_presses(rows: [Row]) -> Int {
+  rows.sum(row => weighed_presses(row.sentence.count, row.outcome))
+}
+
+pub spec fn total_waiting(rows: [Row]) -> Int {
+  rows.sum(row => weighed_waiting(row.sentence.count, row.outcome))
+}
+
 // The sentences that have a plan, each weighed by its count.
 pub fn total(rows: [Row]) -> Tally {
+  claim result.times
+    == rows.sum(row => if row.outcome is :planned(_) { row.sentence.count } else { 0 })
+  claim result.presses == total_presses(rows) and result.waiting == total_waiting(rows)
+
   var tally = Tally {}
   for row in rows {
     if row.outcome is :planned(planned) { tally.add(row.sentence.count, planned.effort()) }
