@@ -1,9 +1,7 @@
 # Notes
 
 ## Open questions
-- **Is a button's line in a survey a total, which may be marked "(may be easier)"?** It isn't
-  marked, since an easier plan might use that button more. Only a sentence's effort and the Total
-  line are. The Compared line never includes such a plan.
+None.
 
 ## Rules that must always hold
 1. A press selects what was highlighted when I reacted: the time of the press, less my delay.
@@ -19,6 +17,8 @@
 8. The buttons' presses and waiting add up exactly to the survey's total.
 9. A board never looks better in a comparison because it lost a sentence, or because a search gave
    up.
+10. A board without `linger` gives every answer that it gave before there was such a setting.
+11. Waiting alone never changes my words.
 
 ## Other rules
 - A plan counts only on presses at the middle of a highlight, so those are the ways in rule 5.
@@ -38,6 +38,15 @@
 - Two presses may have the same time. With no delay, both select something.
 - Undo takes back the latest button even if that changed nothing. Selecting a group isn't undone,
   and with nothing to take back, undo does nothing.
+- A page that closes by itself isn't undone either. Undo takes back the latest button, and shows the
+  page on which that button was selected. If that's a temporary page, its count starts afresh.
+- Only a selection makes a press too soon, and a page's closing doesn't. A press within the delay
+  after it still selects from the temporary page, as if that had never closed.
+- A press that comes too soon doesn't start a temporary page's count afresh, and time inside a group
+  doesn't count.
+- Any page that's shown by `open` is temporary for that visit, even the first page.
+- A plan may wait for a temporary page to close. That costs the budget as much as trying a button.
+- No press can come later than 9223372036854775807ms, so a longer wait isn't a way to say anything.
 - An ending that doesn't fit leaves the words alone, but the button's page action still happens.
 - An ending that's swapped for `""` doesn't fit if it's the whole word.
 - A sentence has to match byte for byte, so capitals, spaces, kinds of apostrophe and the way that
@@ -61,3 +70,5 @@
 - A list with no sentences is a mistake at its line 1, column 1.
 - `--budget` isn't one of the limits that change how a survey words a refusal.
 - What the earlier board can or can't say never changes a survey's exit code.
+- A button's line in a survey isn't a total, and is never marked "(may be easier)".
+- A survey charges the wait for a page to close to the next button.
