@@ -50,7 +50,8 @@ fn Parser.eat_word(edit self, word: Str) -> Bool {
 }
 
 fn Parser.timing(edit self) -> Timing {
-  var step: Step? = none, delay: Delay = 0, rounds: Rounds = 2, given = Set<Text>()
+  var step: Step? = none, delay: Delay = 0, rounds: Rounds = 2, linger: Rounds? = none
+  var given = Set<Text>()
   loop {
     (setting, start) = @peek_word()
     if given.has(setting) { fail @scanner.error_at(start, "{setting} is set twice") }
@@ -63,18 +64,24 @@ fn Parser.timing(edit self) -> Timing {
       (time, at) = next_time(edit @scanner)
       delay = Delay.of(time) else fail @scanner.error_at(at, "delay can't be more than 3600s")
     } else if @eat_word("rounds") {
-      (digits, at) = next_word(edit @scanner)
-      rounds = parse_rounds(digits)
-        else fail @scanner.error_at(at, "rounds must be a whole number, from 1 up")
+      rounds = @rounds(setting)
+    } else if @eat_word("linger") {
+      linger = @rounds(setting)
     } else if setting != "page" {
-      fail @scanner.error_at(start, "expected scan, delay, rounds or page")
+      fail @scanner.error_at(start, "expected scan, delay, rounds, linger or page")
     } else {
       declared = step
         else fail @scanner.error_at(start, "set the speed before the first page, as in: scan 1s")
 
-      return Timing { step: declared, delay, rounds }
+      return Timing { step: declared, delay, rounds, linger }
     }
   }
+}
+
+fn Parser.rounds(edit self, setting: Str) -> Rounds {
+  (digits, at) = next_word(edit @scanner)
+  parse_rounds(digits)
+    else fail @scanner.error_at(at, "{setting} must be a whole number, from 1 up")
 }
 
 fn parse_rounds(digits: Str) -> Rounds? { Rounds.of(try digits.parse_digits(10)) }

@@ -53,12 +53,29 @@ test "each kind of action" {
 }
 
 test "mistakes in the settings" {
-  expect mistake("") == "1:1 expected scan, delay, rounds or page"
+  expect mistake("") == "1:1 expected scan, delay, rounds, linger or page"
   expect mistake("page a") == "1:1 set the speed before the first page, as in: scan 1s"
   expect mistake("scan 0s") == "1:6 scan must be from 1ms to 3600s"
   expect mistake("delay 3601s") == "1:7 delay can't be more than 3600s"
   expect mistake("rounds 0") == "1:8 rounds must be a whole number, from 1 up"
   expect mistake("scan 1s\nscan 2s") == "2:1 scan is set twice"
+}
+
+test "linger goes anywhere among the settings" {
+  settings =
+    each("linger 3 scan 1s rounds 1", "scan 1s linger 3 rounds 1", "rounds 1 scan 1s linger 3")
+  expect parse_board(settings + ` page linger { button "a" open linger }`).timing
+    == Timing { step: 1000, delay: 0, rounds: 1, linger: 3 }
+}
+
+test "linger is a whole number from 1 up" {
+  value = each("0", "-1", "+1", "1.5", "2s", "two", `"2"`, "", "9223372036854775808")
+  expect mistake("linger {value}") == "1:8 linger must be a whole number, from 1 up"
+}
+
+test "linger is set at most once, before the first page" {
+  expect mistake("linger 1\nlinger 1") == "2:1 linger is set twice"
+  expect mistake(with_button(`"a" } linger 1`)) == "2:14 expected page"
 }
 
 test "mistakes in pages and groups" {

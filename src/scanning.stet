@@ -11,9 +11,10 @@ pub type Rounds = Int where it >= 1
 pub type Millis = Int where it >= 0
 
 pub data Timing {
-  step: Step,      // how long each choice is highlighted
-  delay: Delay,    // how long the person takes to press after seeing a choice
+  step: Step,  // how long each choice is highlighted
+  delay: Delay,  // how long the person takes to press after seeing a choice
   rounds: Rounds,  // how often a group is scanned before the highlight goes back to the page
+  linger: Rounds? = none,  // how often a temporary page is scanned before it closes by itself
 }
 
 // A choice of the group that's being scanned, or else of the page, counted from 0.
