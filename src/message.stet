@@ -51,7 +51,16 @@ pub fn Message.undo(edit self) {
   @view = latest.view
 }
 
-// What `act` and `undo` make of a message, for claims, which can't make a call that edits.
+// Closes a temporary page without a button, so undo has nothing more to take back.
+pub fn Message.close_page(edit self) {
+  claim @words == old @words and @is_open == old @is_open
+  claim @view == View { page: old @view.page }
+
+  @view = @view.after(:close)
+}
+
+// What `act`, `undo` and `close_page` make of a message, for claims, which can't make a call that
+// edits.
 pub fn Message.acted(self, change: Change, move: Move) -> Message {
   var message = copy self
   message.act(change, move)
@@ -61,6 +70,12 @@ pub fn Message.acted(self, change: Change, move: Move) -> Message {
 pub fn Message.undone(self) -> Message {
   var message = copy self
   message.undo()
+  message
+}
+
+pub fn Message.closed(self) -> Message {
+  var message = copy self
+  message.close_page()
   message
 }
 

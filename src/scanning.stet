@@ -17,70 +17,99 @@ pub data Timing {
   linger: Rounds? = none,  // how often a temporary page is scanned before it closes by itself
 }
 
-// A choice of the group that's being scanned, or else of the page, counted from 0.
-pub data Highlight { is_in_group: Bool, position: Size }
+// What a scan goes through, in this order: the group that was selected, the page that's showing,
+// and the page that's covered by it, if it's a temporary one that closes by itself.
+pub type Stage = group | page | covered
 
-pub spec data Light { is_in_group: Bool, position: Int, rounds_done: Int }
+// How many choices each stage has. `group` is 0 if scanning started at the top of the page, and
+// `covered` is 0 if the page isn't a temporary one.
+pub data Sizes { group: Size = 0, page: Size, covered: Size = 0 }
+
+spec fn Sizes.at(self, stage: Stage) -> Int {
+  match stage {
+    :group => @group
+    :page => @page
+    :covered => @covered
+  }
+}
+
+// A choice of one stage, counted from 0.
+pub data Highlight { stage: Stage, position: Size }
+
+pub spec data Light { stage: Stage, position: Int, rounds_done: Int }
 
 // The highlight as the person sees it, one move at a time.
-pub spec fn light_after(moves: Int, rounds: Int, group_size: Int, page_size: Int) -> Light {
+pub spec fn light_after(moves: Int, timing: Timing, sizes: Sizes) -> Light {
   if moves <= 0 {
-    return Light { is_in_group: group_size > 0, position: 0, rounds_done: 0 }
+    return Light {
+      stage: if sizes.group > 0 { :group } else { :page },
+      position: 0,
+      rounds_done: 0,
+    }
   }
 
-  light = light_after(moves - 1, rounds, group_size, page_size)
-  size = if light.is_in_group { group_size } else { page_size }
-  if light.position + 1 < size { return Light { ..light, position: light.position + 1 } }
-  if light.is_in_group and light.rounds_done + 1 >= rounds {
-    return Light { is_in_group: false, position: 0, rounds_done: 0 }
+  light = light_after(moves - 1, timing, sizes)
+  if light.position + 1 < sizes.at(light.stage) {
+    return Light { ..light, position: light.position + 1 }
   }
 
-  Light { ..light, position: 0, rounds_done: light.rounds_done + 1 }
+  rounds_done = light.rounds_done + 1
+  if light.stage is :group and rounds_done >= timing.rounds {
+    return Light { stage: :page, position: 0, rounds_done: 0 }
+  }
+
+  is_on_temporary = light.stage is :page and sizes.covered > 0
+  if is_on_temporary and timing.linger is some(linger) and rounds_done >= linger {
+    return Light { stage: :covered, position: 0, rounds_done: 0 }
+  }
+
+  Light { ..light, position: 0, rounds_done }
 }
 
 // Returns what a press selects, `elapsed` after scanning started, or none if it's too soon to be a
-// reaction to this scan. `group_size` is 0 if scanning started at the top of the page.
-pub fn Timing.selected(self, elapsed: Millis, group_size: Size, page_size: Size) -> Highlight? {
-  require page_size > 0
+// reaction to this scan.
+pub fn Timing.selected(self, elapsed: Millis, sizes: Sizes) -> Highlight? {
+  require sizes.page > 0
 
   claim (result is none) == (elapsed < @delay)
   claim if result is some(highlight) {
-    light = light_after((elapsed - @delay) / @step, @rounds, group_size, page_size)
-    highlight.is_in_group == light.is_in_group and highlight.position == light.position
+    light = light_after((elapsed - @delay) / @step, self, sizes)
+    highlight.stage == light.stage and highlight.position == light.position
   }
 
   // No press selects a choice that isn't there.
-  claim if result is some(highlight) {
-    highlight.position < if highlight.is_in_group { group_size } else { page_size }
-  }
+  claim if result is some(highlight) { highlight.position < sizes.at(highlight.stage) }
 
   if elapsed < @delay { return none }
   moves = (elapsed - @delay) / @step
-  proof light_in_closed_form(moves, @rounds, group_size, page_size)
-  if group_size > 0 and moves / group_size < @rounds {
-    return Highlight { is_in_group: true, position: moves % group_size }
+  proof light_in_closed_form(moves, self, sizes)
+  if sizes.group > 0 and moves / sizes.group < @rounds {
+    return Highlight { stage: :group, position: moves % sizes.group }
   }
 
-  Highlight { is_in_group: false, position: (moves - @rounds * group_size) % page_size }
+  on_page = moves - @rounds * sizes.group
+  if sizes.covered > 0 and @linger is some(linger) and on_page / sizes.page >= linger {
+    return Highlight { stage: :covered, position: (on_page - linger * sizes.page) % sizes.covered }
+  }
+
+  Highlight { stage: :page, position: on_page % sizes.page }
 }
 
-proof fn light_in_closed_form(moves: Int, rounds: Int, group_size: Int, page_size: Int) {
-  require moves >= 0, rounds >= 1, group_size >= 0, page_size >= 1
+proof fn light_in_closed_form(moves: Int, timing: Timing, sizes: Sizes) {
+  require moves >= 0, sizes.page >= 1
 
-  spec light = light_after(moves, rounds, group_size, page_size)
-  claim light.rounds_done >= 0 and light.position >= 0
-  claim if light.is_in_group {
-    light.position < group_size
-      and light.rounds_done < rounds
-      and moves == light.rounds_done * group_size + light.position
-  } else {
-    light.position < page_size
-      and moves == rounds * group_size + light.rounds_done * page_size + light.position
+  spec light = light_after(moves, timing, sizes)
+  spec in_stage = light.rounds_done * sizes.at(light.stage) + light.position
+  claim light.rounds_done >= 0 and 0 <= light.position < sizes.at(light.stage)
+  claim match light.stage {
+    :group => light.rounds_done < timing.rounds and moves == in_stage
+    :page => moves == timing.rounds * sizes.group + in_stage
+      and if sizes.covered > 0 and timing.linger is some(linger) { light.rounds_done < linger }
+    :covered => timing.linger is some(linger)
+      and moves == timing.rounds * sizes.group + linger * sizes.page + in_stage
   }
 
-  if moves > 0 {
-    light_in_closed_form(moves - 1, rounds, group_size, page_size)
-  }
+  if moves > 0 { light_in_closed_form(moves - 1, timing, sizes) }
 }
 
 // Returns how long after scanning starts to press for a choice. It aims for the middle of the
@@ -88,16 +117,10 @@ proof fn light_in_closed_form(moves: Int, rounds: Int, group_size: Int, page_siz
 pub fn Timing.aim(self, position: Size) -> Millis { @delay + position * @step + @step / 2 }
 
 // An aimed press selects its choice, even if it's early or late by anything under half a step.
-pub proof fn aim_has_a_margin(
-  timing: Timing,
-  wanted: Highlight,
-  group: Size,
-  page: Size,
-  at: Millis,
-) {
-  require page > 0, wanted.is_in_group == (group > 0)
-  require wanted.position < if group > 0 { group } else { page }
+pub proof fn aim_has_a_margin(timing: Timing, wanted: Highlight, sizes: Sizes, at: Millis) {
+  require sizes.page > 0, wanted.stage == if sizes.group > 0 { :group } else { :page }
+  require wanted.position < sizes.at(wanted.stage)
   require -timing.step < 2 * (at - timing.aim(wanted.position)) < timing.step
 
-  claim timing.selected(at, group, page) == wanted
+  claim timing.selected(at, sizes) == wanted
 }

@@ -1,7 +1,7 @@
 // Runs timed presses on a board.
 import ./board { Board, Choice, GroupId, View }
 import ./message { Message }
-import ./scanning { Millis, light_after }
+import ./scanning { Highlight, Millis, Sizes, light_after }
 
 // All the time up to the last press is spent waiting for the highlight or reacting to it.
 pub data Effort { presses: Int = 0, waiting: Millis = 0 }
@@ -30,25 +30,38 @@ pub fn Session.new(board: Board) -> Session {
   Session { message: Message.new(board.start) }
 }
 
-// The choice that's highlighted at a moment of the current scan. It indexes the board itself, so
-// that it shares no lookup with the code.
-spec fn Session.highlighted(self, board: Board, moment: Int) -> Choice? {
+// What the person sees: their message, and the choice that's highlighted.
+spec data Screen { message: Message, choice: Choice }
+
+// The screen at a moment of the current scan. It indexes the board itself, so that it shares no
+// lookup with the code.
+spec fn Session.screen_at(self, board: Board, moment: Int) -> Screen? {
   view = @message.view
   on_page = (try board.pages.get(Int(view.temporary else view.page))).choices
   in_group: [Choice] = if @group is some(id) { (try board.groups.get(Int(id))).choices } else { [] }
-  moves = (moment - @scan_start) / board.timing.step
-  light = light_after(moves, board.timing.rounds, in_group.size, on_page.size)
-  if light.is_in_group { in_group.get(light.position) } else { on_page.get(light.position) }
+  covered: [Choice] = if view.temporary is none {
+    []
+  } else {
+    (try board.pages.get(Int(view.page))).choices
+  }
+
+  sizes = Sizes { group: in_group.size, page: on_page.size, covered: covered.size }
+  light = light_after((moment - @scan_start) / board.timing.step, board.timing, sizes)
+  match light.stage {
+    :group => Screen { message: @message, choice: try in_group.get(light.position) }
+    :page => Screen { message: @message, choice: try on_page.get(light.position) }
+    :covered => Screen { message: @message.closed(), choice: try covered.get(light.position) }
+  }
 }
 
-// Returns the choice that the person was reacting to, if they pressed at this time.
-fn Session.choice_at(self, board: Board, time: Millis) -> read Choice? {
-  from board
-
-  on_page = board.page(@message.view.showing()).choices[..]
-  in_group = if @group is some(group) { board.group(group).choices[..] } else { on_page[..0] }
-  highlight = try board.timing.selected(time - @scan_start, in_group.size, on_page.size)
-  if highlight.is_in_group { in_group[highlight.position] } else { on_page[highlight.position] }
+// Returns the highlight that the person was reacting to, if they pressed at this time.
+fn Session.highlight_at(self, board: Board, time: Millis) -> Highlight? {
+  view = @message.view
+  board.timing.selected(time - @scan_start, Sizes {
+    group: if @group is some(group) { board.group(group).choices.size } else { 0 },
+    page: board.page(view.showing()).choices.size,
+    covered: if view.temporary is none { 0 } else { board.page(view.page).choices.size },
+  })
 }
 
 // Returns what the press selected, or none if it came too soon.
@@ -60,9 +73,8 @@ pub fn Session.press(edit self, board: Board, time: Millis) -> Choice? {
 
   // A press selects what was highlighted one delay earlier, if this scan had begun by then.
   claim (result is none) == (time - old @scan_start < board.timing.delay)
-  claim if result is not none {
-    result == (old self).highlighted(board, time - board.timing.delay)
-  }
+  spec seen = (old self).screen_at(board, time - board.timing.delay)
+  claim if result is not none { seen is some(screen) and result == screen.choice }
 
   // Scanning starts again in a selected group, or at the top of the page after a button.
   claim match result {
@@ -71,21 +83,38 @@ pub fn Session.press(edit self, board: Board, time: Millis) -> Choice? {
     some(:button(_)) => @scan_start == time and @group is none
   }
 
-  // Only a button changes the words or the page.
-  claim if result is not some(:button(_)) { identical(@message, old @message) }
+  // A button does what the board says that it does, to the message that the person saw.
+  claim if result is none { identical(@message, old @message) }
+  claim if result is some(choice) and seen is some(screen) {
+    identical(@message, match choice {
+      :group(_) => screen.message
+      :button(button) => match button.action {
+        :act(change, move) => screen.message.acted(change, move)
+        :undo => screen.message.undone()
+      }
+    })
+  }
 
-  // A button does what the board says that it does.
-  claim if result is some(:button(button)) {
-    match button.action {
-      :act(change, move) => identical(@message, (old @message).acted(change, move))
-      :undo => identical(@message, (old @message).undone())
-    }
+  // Waiting never changes the words. It changes the page only by closing a temporary one, and only
+  // on a board with `linger`.
+  claim if result is not none and seen is some(screen) {
+    screen.message.words == old @message.words
+      and screen.message.is_open == old @message.is_open
+      and screen.message.view.page == old @message.view.page
+      and if board.timing.linger is none { identical(screen.message, old @message) }
   }
 
   @effort = Effort { presses: @effort.presses + 1, waiting: time }
-  choice = @choice_at(board, time) else {
+  highlight = @highlight_at(board, time) else {
     @too_soon += 1
     return none
+  }
+
+  if highlight.stage is :covered { @message.close_page() }
+  choice = if highlight.stage is :group and @group is some(group) {
+    board.group(group).choices[highlight.position]
+  } else {
+    board.page(@message.view.showing()).choices[highlight.position]
   }
 
   @scan_start = time
@@ -117,8 +146,8 @@ pub fn replay(board: Board, presses: [Millis]) -> Session {
 }
 
 // In any session, an undo button gives back the very message that stood before the latest button
-// that's still to be undone, whatever groups and too-soon presses came between. Once they've all
-// been undone, it leaves the message as it was at the start.
+// that's still to be undone, whatever groups, too-soon presses and closings by `linger` came
+// between. Once they've all been undone, it leaves the message as it was at the start.
 pub fn undo_goes_back(board: Board, presses: [Millis]) -> Bool {
   claim result
 
@@ -132,7 +161,11 @@ pub fn undo_goes_back(board: Board, presses: [Millis]) -> Bool {
 
     invariant (copies.first() else session.message) == start
 
-    before = copy session.message
+    var before = copy session.message
+    if session.highlight_at(board, time) is some(seen) and seen.stage is :covered {
+      before.close_page()
+    }
+
     some(:button(button)) = session.press(board, time) else continue
     if button.action is not :undo {
       copies.push(before)

@@ -49,6 +49,38 @@ test "undo passes over a group that was left unused, and a press that came too s
   expect undo_goes_back(parsed, presses)
 }
 
+// With this, "ni" at 8 opens a page that's highlighted until 28, and so is selected from until 32.
+fn lingering(pages: Str = source) -> Board { parse_board("linger 1 {pages}") }
+
+test "a press within the delay of a page's closing acts on that page" {
+  kept = lingering(source.replace(`button "Undo" undo }`, `button "ku" prefix stay }`))
+  late = replay(kept, [4, 8, 31])
+  expect late.message.speech() == "niku" and late.message.view.temporary == PageId(1)
+  expect late.too_soon == 0
+}
+
+test "a group on the covered page is scanned there, and gives way to that page" {
+  expect replay(lingering(), [4, 8, 32]).message.view == View { page: PageId(0) }
+  expect replay(lingering(), [4, 8, 32, 32 + 54]).message.speech() == "nisoma"
+}
+
+test "undo doesn't bring back a page that had closed by itself before the button" {
+  presses: List<Millis> = [4, 8, 42, 66]  // Who, ni, soma and Undo
+  undone = replay(lingering(), presses).message
+  expect undone.speech() == "ni" and undone.is_open and undone.view == View { page: PageId(0) }
+  expect undo_goes_back(lingering(), presses + [90, 114])
+}
+
+test "undo takes back the latest button, and not a page's closing" {
+  expect replay(lingering(), [4, 8, 52]).message == Message.new(PageId(0))
+}
+
+test "a temporary page that undo brings back has all of its rounds again" {
+  presses: List<Millis> = [4, 8, 12, 36]  // Who, ni, na and Undo
+  expect replay(lingering(), presses + [36 + 13]).message.speech() == "nina"
+  expect replay(lingering(), presses + [36 + 34]).message.speech() == "nisoma"
+}
+
 // Plays the screen a millisecond at a time and films it. A press looks its choice up in the film.
 fn filmed_selections(board: Board, presses: [Millis]) -> List<Choice?> {
   var message = Message.new(board.start), selections = List<Choice?>(), now = 0
