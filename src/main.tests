@@ -524,6 +524,29 @@ test "a plan that may not be the easiest still counts for its buttons" with scen
   })
 }
 
+test "a plan may wait for a page to close, which a survey charges to the next button"
+    with scenarios {
+  with_boards(() => {
+    source = "scan 1s linger 1 {lingering_pages}"
+    write_file("old.board", "scan 1s {lingering_pages}")
+    expect surveyed(source, "2 x unyes", "--buttons --against old.board").stdout.lines()[..6] == [
+      "2 x unyes: 2 presses, 7s of waiting; before: can't be said; gained",
+      "Total for 2 of 2: 4 presses, 14s of waiting",
+      "Compared on 0: 0 presses, 0s of waiting; before: 0 presses, 0s of waiting",
+      "",
+      "home > yes: 2 uses, 2 presses, 11s of waiting",
+      "home > un-: 2 uses, 2 presses, 3s of waiting",
+    ]
+
+    expect run_command("plan a.board unyes") == printed(0, [
+      `1.5s     # button un-          page things     "un"`,
+      `7s       # button yes          page home       "unyes"`,
+      `# unyes`,
+      `# 2 presses, 7s of waiting`,
+    ])
+  })
+}
+
 type LineCount = Int where 1 <= it <= 1_000_000
 data ListLine { count: LineCount, walk: Walk, is_from_old_board: Bool }
 type SearchBudget = Int where 0 <= it <= 2000

@@ -124,3 +124,27 @@ pub proof fn aim_has_a_margin(timing: Timing, wanted: Highlight, sizes: Sizes, a
 
   claim timing.selected(at, sizes) == wanted
 }
+
+// Returns how long a temporary page stays if it's left alone. That's none if it stays for good, or
+// beyond the latest time that a press can have.
+pub fn Timing.closes_after(self, page_size: Size) -> Millis? {
+  claim if @linger is some(linger) and linger * page_size * @step <= Int.max_value() {
+    result is some(wait) and wait == linger * page_size * @step
+  } else {
+    result is none
+  }
+
+  moves = try (try @linger).checked_mul(page_size)
+  try moves.checked_mul(@step)
+}
+
+// Once a page has closed by itself, presses select what they would in a new scan of the page that
+// it covered. So they can be aimed in the same way.
+pub proof fn closing_starts_a_scan(timing: Timing, sizes: Sizes, wait: Millis, later: Millis) {
+  require sizes.group == 0, sizes.page > 0, sizes.covered > 0
+  require timing.closes_after(sizes.page) == wait
+  require later >= timing.delay, wait + later <= Int.max_value()
+
+  claim timing.selected(later, Sizes { page: sizes.covered }) is some(fresh)
+    and timing.selected(wait + later, sizes) == Highlight { ..fresh, stage: :covered }
+}

@@ -1,8 +1,8 @@
 // Searches for the easiest presses that say a sentence, by Dijkstra's algorithm.
 //
-// After any button, scanning starts at the top of a page, so what can follow depends only on the
-// words and the view. Undo leads back to words and a view that were reached with less effort, so
-// it's never tried.
+// After any button, and when a temporary page closes by itself, scanning starts at the top of a
+// page, so what can follow depends only on the words and the view. Undo leads back to words and a
+// view that were reached with less effort, so it's never tried.
 //
 // If endings can shorten a word, there may be endless ways to stray from the sentence and come
 // back. So the search is made in passes, each of which lets the words stray further, and a way from
@@ -59,9 +59,13 @@ pub data NotFound { reason: Reason, reached: Size }
 
 data State { draft: Draft, view: View }
 
-// A way to reach a state: an earlier visit, and the route that was taken on its page.
-type Way { state: State, effort: Effort, rank: (Int, Int), last: (Size, Size)? }
-type Visit { view: View, effort: Effort, last: (Size, Size)? }
+// What was done after an earlier visit: a route was taken on its page, or the page was left to
+// close.
+type Leg = route(Size) | wait
+
+// A way to reach a state: an earlier visit, and the leg from there.
+type Way { state: State, effort: Effort, rank: (Int, Int), last: (Size, Leg)? }
+type Visit { view: View, effort: Effort, last: (Size, Leg)? }
 
 type Pass {
   max_stray: Int,
@@ -81,6 +85,7 @@ type Search {
   request: Request,
   target: Target,
   routes: List<List<Route>>,  // for each page
+  lingers: List<Millis?>,  // how long each page stays by itself, if it's opened as a temporary one
   meter: Meter,
   reached: Size = 0,
   pass: Pass = Pass { max_stray: 0 },
@@ -103,6 +108,7 @@ pub fn find_way(board: Board, request: Request) -> Found {
     request,
     target: Target(request.sentence, changes, request.budget),
     routes: all_routes,
+    lingers: board.pages.map(page => board.timing.closes_after(page.choices.size)),
     meter: Meter(request.budget),
   }
 
@@ -132,7 +138,12 @@ fn Search.run_pass(edit self, start: PageId) -> List<Millis>? {
     if @has_done_better(way.state, way.effort) { continue }
     @visit(way)
     if @target.is_said(way.state.draft) { return @presses_to_latest_visit() }
-    @try_buttons(way) catch Spent {} { fail NotFound { reason: :out_of_budget, reached: @reached } }
+    {
+      @try_buttons(way)
+      @try_waiting(way)
+    } catch Spent {} {
+      fail NotFound { reason: :out_of_budget, reached: @reached }
+    }
   }
 }
 
@@ -141,7 +152,7 @@ fn Search.has_done_better(self, state: State, effort: Effort) -> Bool {
   @pass.visited.get(state) is some(used) and used <= @request.limit_used(effort)
 }
 
-fn Search.offer(edit self, take state: State, effort: Effort, last: (Size, Size)?) {
+fn Search.offer(edit self, take state: State, effort: Effort, last: (Size, Leg)?) {
   if @has_done_better(state, effort) { return }
   if not @request.allows(effort) {
     @pass.has_met_limit = true
@@ -176,16 +187,29 @@ fn Search.try_buttons(edit self, way: Way) {
     if @pass.leaves_for_next(draft) or @target.rules_out(draft, edit @meter) { continue }
     state = State { draft, view: way.state.view.after(move) }
     effort = way.effort.plus(route.effort)
-    @offer(state, effort, (@pass.visits.size - 1, at))
+    @offer(state, effort, (@pass.visits.size - 1, :route(at)))
   }
+}
+
+// Queues the way that lets the latest visit's page close by itself, if it does.
+fn Search.try_waiting(edit self, way: Way) {
+  page = way.state.view.temporary else return
+  waiting = @lingers[Int(page)] else return
+  @meter.spend_steps(1 + way.state.draft.stray.size)
+
+  state = State { ..way.state, view: way.state.view.after(:close) }
+  @offer(state, way.effort.plus(Effort { waiting }), (@pass.visits.size - 1, :wait))
 }
 
 fn Search.presses_to_latest_visit(self) -> List<Millis> {
   var buttons = List<List<Millis>>(), at = @pass.visits.size - 1
-  while @pass.visits[at].last is some((earlier, route)) {
-    from = @pass.visits[earlier]
-    on_page = @routes[Int(from.view.showing())]
-    buttons.push(routes.presses_along(on_page, route, from.effort.waiting))
+  while @pass.visits[at].last is some((earlier, leg)) {
+    if leg is :route(route) {
+      from = @pass.visits[earlier]
+      on_page = @routes[Int(from.view.showing())]
+      buttons.push(routes.presses_along(on_page, route, from.effort.waiting))
+    }
+
     at = earlier
   }
 

@@ -104,6 +104,48 @@ test "with too many endings to lay tracks for, a way through one of them is stil
   }
 }
 
+// Nothing on the second page leads back to the first.
+const dead_end =
+  `page a { button "ni" prefix open b button "soma" } page b { button "x" word stay }`
+
+test "a way may wait for a page to close, if that's the only way out" {
+  expect find(dead_end, "nisoma") fails NotFound { reason: :impossible, .. }
+  expect find("linger 3 {dead_end}", "nisoma") == [1000, 1000 + 6000 + 3000]
+  expect find("linger 1 delay 5s {dead_end}", "nix soma") == [6000, 12_000, 12_000 + 2000 + 8000]
+}
+
+test "a way doesn't wait after its last press, or on a page that isn't temporary" {
+  expect find("linger 1 {dead_end}", "ni") == [1000]
+  expect find("linger 1 {dead_end.replace("open b", "go b")}", "nisoma") fails NotFound {
+    reason: :impossible,
+    ..,
+  }
+}
+
+test "waiting for a page to close saves a press, and is weighed against its time" {
+  back = board_of("linger 1 {dead_end.replace("stay", `stay button "Back" close`)}")
+  request = Request { sentence: "nisoma", budget: 100 }
+  (pressing, waiting) = ([1000, 4000, 7000], [1000, 8000])
+  expect find_presses(back, request) == pressing
+  expect find_presses(back, Request { ..request, least: :presses }) == waiting
+  expect find_presses(back, Request { ..request, max_presses: 2 }) == waiting
+  expect find_presses(back, Request { ..request, least: :presses, max_waiting: 7999 }) == pressing
+  expect find_presses(back, Request {
+    ..request,
+    max_presses: 2,
+    max_waiting: 7999,
+  }) fails NotFound { reason: :over_limits, .. }
+}
+
+test "waiting for a page to close is a step of the budget" {
+  steps = 2 + 1 + 1 + 2  // The buttons of a, the button of b, waiting, and the buttons of a again.
+  expect find("linger 1 {dead_end}", "nisoma", budget: steps) == [1000, 6000]
+  expect find("linger 1 {dead_end}", "nisoma", budget: steps - 1) fails NotFound {
+    reason: :out_of_budget,
+    ..,
+  }
+}
+
 table Words | source: Str {
   nothing   | ""
   word      | `word "a"`
