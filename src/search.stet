@@ -74,6 +74,7 @@ type Pass {
   visited: Map<State, Int> = Map(),  // the lowest `limit_used` of each state's visits
   has_met_limit: Bool = false,
   has_met_max_stray: Bool = false,
+  has_met_latest_time: Bool = false,
 }
 
 // Once another pass is sure to come, a draft that strays too far for this one needs no more work.
@@ -118,8 +119,15 @@ pub fn find_way(board: Board, request: Request) -> Found {
       return Found { presses: best else fail failure, is_easiest: false }
     }
 
-    if not search.pass.has_met_max_stray { break }
-    search.pass = Pass { max_stray: 2 * search.pass.max_stray + 1 }
+    if search.pass.has_met_latest_time and search.request.max_waiting is none {
+      // That time is a limit like any other, so a harder way may be the only one that's within it.
+      search.request.max_waiting = Int.max_value()
+      search.pass = Pass { max_stray: search.pass.max_stray }
+    } else if search.pass.has_met_max_stray {
+      search.pass = Pass { max_stray: 2 * search.pass.max_stray + 1 }
+    } else {
+      break
+    }
   }
 
   reason: Reason = if search.pass.has_met_limit { :over_limits } else { :impossible }
@@ -163,6 +171,18 @@ fn Search.offer(edit self, take state: State, effort: Effort, last: (Size, Leg)?
   }
 }
 
+// Offers a way that goes on from the latest visit, by a leg that takes `effort`. With a huge
+// `linger`, it may end later than any press can come.
+fn Search.offer_leg(edit self, take state: State, leg: Leg, effort: Effort) {
+  latest = @pass.visits.size - 1
+  so_far = @pass.visits[latest].effort
+  if effort.waiting > Int.max_value() - so_far.waiting {
+    @pass.has_met_latest_time = true
+  } else {
+    @offer(state, so_far.plus(effort), (latest, leg))
+  }
+}
+
 fn Search.visit(edit self, way: Way) {
   @pass.visited[way.state] = @request.limit_used(way.effort)
   @pass.visits.push(Visit { view: way.state.view, effort: way.effort, last: way.last })
@@ -186,8 +206,7 @@ fn Search.try_buttons(edit self, way: Way) {
     draft = @target.after(way.state.draft, change)
     if @pass.leaves_for_next(draft) or @target.rules_out(draft, edit @meter) { continue }
     state = State { draft, view: way.state.view.after(move) }
-    effort = way.effort.plus(route.effort)
-    @offer(state, effort, (@pass.visits.size - 1, :route(at)))
+    @offer_leg(state, :route(at), route.effort)
   }
 }
 
@@ -198,7 +217,7 @@ fn Search.try_waiting(edit self, way: Way) {
   @meter.spend_steps(1 + way.state.draft.stray.size)
 
   state = State { ..way.state, view: way.state.view.after(:close) }
-  @offer(state, way.effort.plus(Effort { waiting }), (@pass.visits.size - 1, :wait))
+  @offer_leg(state, :wait, Effort { waiting })
 }
 
 fn Search.presses_to_latest_visit(self) -> List<Millis> {

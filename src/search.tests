@@ -146,6 +146,27 @@ test "waiting for a page to close is a step of the budget" {
   }
 }
 
+test "a wait that ends after the latest time for a press is no way, and hides no other" {
+  // The page closes too late even by itself, with the next press, or with two of its closings.
+  longest = Int.max_value() / 2000
+  pages = "linger {each(Int.max_value(), longest + 1, longest, longest / 2 + 1)} {dead_end}"
+  expect find(pages, "nix x") == [1000, 2000, 3000]
+  expect find(pages, "nisoma nisoma") fails NotFound { reason: :impossible, .. }
+}
+
+test "a start with more presses is kept if only it leaves time for a later wait" {
+  linger = Int.max_value() / 6000  // There's time for either page to close, but not for both.
+  pages = board_of("""
+    linger {linger}
+    page a \{ button "ni" prefix open b  button "ta" prefix open c  button "soma" }
+    page b \{ button "x" word stay  button "Back" close }
+    page c \{ button "y" word stay  button "z" word stay }
+    """)
+
+  request = Request { sentence: "nitasoma", budget: 1000, least: each(Measure.all) }
+  expect find_presses(pages, request) == [1000, 4000, 7000, 7000 + linger * 4000 + 5000]
+}
+
 table Words | source: Str {
   nothing   | ""
   word      | `word "a"`
