@@ -84,13 +84,21 @@ fn paths_in(sketch: Sketch) -> List<Text> {
   paths
 }
 
+fn page_called(name: Str) -> PageName { PageName.from_name(name) else panic("a sketch's page") }
+
 fn button_lines(sketch: Sketch, entries: [Entry]) -> List<Text> {
   var sums = Map.of(paths_in(sketch), path => (path, Sum {}))
   for entry in entries {
-    var path: List<Text> = ["home"], since = 0
+    var path: List<Text> = ["home"], since = 0, place = PageName.home
     for line in press_lines(entry.planned) {
+      // A plan only lets a whole round go by if it's waiting for the page to close.
+      round = sketch.delay + sketch.page_size(page_called(path[0])) * sketch.step
+      if path.size == 1 and time_of(line) - since >= round { path = [place.name] }
+
       path.push(line[3])
       if line[2] == "group" { continue }
+      at = line[3].trim_prefix("b").to_int() else panic("a button's number")
+      if sketch.items(page_called(path[0]))[at].action is some((_, :go(page))) { place = page }
       sums[path.join(" > ")].add(entry.count, path.size - 1, time_of(line) - since)
       path = [line[5]]
       since = time_of(line)

@@ -152,7 +152,8 @@ test "a board is written back as it was read, in whatever order its pages are na
   sketch: Sketch,
 ) {
   parsed = parse_board(sketch.source())
-  expect parsed.timing == Timing { step: sketch.step, delay: sketch.delay, rounds: sketch.rounds }
+  Sketch { step, delay, rounds, linger, .. } = sketch
+  expect parsed.timing == Timing { step, delay, rounds, linger }
   expect parsed.page(parsed.start).name == "home"
   written = parsed.pages.map(page => "page {page.name} {written_choices(parsed, page.choices)}")
   expect written.sorted() == PageName.all.map(page => sketch.page_source(page))

@@ -191,25 +191,27 @@ table Pages | source: Str {
 
 type Buttons = [(Words, Pages); 6]
 
-fn small_board(buttons: Buttons) -> Board {
+fn small_board(buttons: Buttons, settings: Str = "") -> Board {
   [a, b, c, d, e, f] = buttons.map(((change, move)) => "button \"x\" {change.source} {move.source}")
     else panic("there are six")
   first = "page first \{ {a} group \"g\" \{ {b} {c} } {d} }"
-  board_of("delay 6s {first} page second \{ {e} button \"u\" undo {f} }")
+  board_of("delay 6s {settings} {first} page second \{ {e} button \"u\" undo {f} }")
 }
 
 const most_presses = 5
 
 // Tries every run of a few presses in a real session, including those that undo or let the
-// highlight come round again. Returns the efforts with which each sentence was said.
+// highlight come round again, or let a page close after one round. Returns the efforts with which
+// each sentence was said.
 fn try_everything(board: Board) -> Map<Text, Set<Effort>> {
   var efforts = Map<Text, Set<Effort>>(), sessions: List<Session> = [Session.new(board)]
   while sessions.pop() is some(current) {
     efforts.get_or_insert(current.message.speech(), Set()).add(current.effort)
     if current.effort.presses == most_presses { continue }
-    for wait in [7000, 9000, 11_000, 13_000] {
+    may_close = board.timing.linger is not none and current.message.view.temporary is not none
+    for position in 0..if may_close { 6 } else { 4 } {
       var next = copy current
-      _ = next.press(board, current.effort.waiting + wait)
+      _ = next.press(board, current.effort.waiting + 7000 + 2000 * position)
       sessions.push(next)
     }
   }
@@ -218,7 +220,7 @@ fn try_everything(board: Board) -> Map<Text, Set<Effort>> {
 }
 
 test "whatever a few presses can say is found, and with no more effort" (buttons: Buttons) {
-  small = small_board(buttons)
+  small = small_board(buttons, each("", "linger 1"))
   for sentence, efforts in try_everything(small) {
     found = replay(small, find_presses(small, Request { sentence, budget: 10_000_000 }))
     expect found.message.speech() == sentence
@@ -237,7 +239,7 @@ test "within limits, the search finds exactly the best way, or says that there's
   max_presses: FewPresses,
   max_seconds: Seconds?,
 ) {
-  small = small_board(buttons)
+  small = small_board(buttons, each("", "linger 1"))
   max_waiting = max_seconds.map(seconds => seconds * 1000)
   for sentence, efforts in try_everything(small) {
     allowed = efforts.keys().filter(effort => {
@@ -276,7 +278,9 @@ fn survey_of(sketch: Sketch, board: Board) -> Survey {
     if depth == 12 or sessions.size > 40 { return Survey { depth, efforts } }
     var quickest = Map<(Text, Bool, View, Text), Session>()
     for current in sessions {
-      for position in 0..=most_choices {
+      // This goes past a temporary page's rounds, to each choice of the page that it covered.
+      rounds = if current.message.view.temporary is none { 0 } else { sketch.linger else 0 }
+      for position in 0..=most_choices * (rounds + 1) {
         var next = copy current
         choice = next.press(board, current.effort.waiting + sketch.wait_for(position))
         group = if choice is some(:group(id)) { "{Int(id)}" } else { "" }

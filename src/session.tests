@@ -81,28 +81,38 @@ test "a temporary page that undo brings back has all of its rounds again" {
   expect replay(lingering(), presses + [36 + 34]).message.speech() == "nisoma"
 }
 
+data Frame { choice: Choice, has_closed: Bool }
+data Filmed { selections: List<Choice?>, message: Message }
+
 // Plays the screen a millisecond at a time and films it. A press looks its choice up in the film.
-fn filmed_selections(board: Board, presses: [Millis]) -> List<Choice?> {
+fn filmed(board: Board, presses: [Millis]) -> Filmed {
   var message = Message.new(board.start), selections = List<Choice?>(), now = 0
-  var film = List<Choice>(), choices = copy board.page(board.start).choices
-  var position = 0, shown_for = 0, rounds_left: Int? = none
+  var film = List<Frame>(), choices = copy board.page(board.start).choices
+  var position = 0, shown_for = 0, rounds_left: Int? = none, page_rounds = 0, has_closed = false
   for time in presses {
     while now <= time {
-      film.push(choices[position])
+      film.push(Frame { choice: choices[position], has_closed })
       now += 1
       shown_for = (shown_for + 1) % board.timing.step
       if shown_for > 0 { continue }
       position = (position + 1) % choices.size
-      if position == 0 { rounds_left = rounds_left.map(left => left - 1) }
+      if position > 0 { continue }
+      if rounds_left is none { page_rounds += 1 }
+      rounds_left = rounds_left.map(left => left - 1)
       if rounds_left == 0 {
         choices = board.page(message.view.showing()).choices
         rounds_left = none
+      } else if message.view.temporary is not none and board.timing.linger == page_rounds {
+        choices = board.page(message.view.page).choices
+        has_closed = true
       }
     }
 
-    seen: Choice? = film.get(film.size - 1 - board.timing.delay)
-    selections.push(seen)
-    match seen else continue {
+    seen: Frame? = film.get(film.size - 1 - board.timing.delay)
+    selections.push(seen?.choice)
+    frame = seen else continue
+    if frame.has_closed { message.close_page() }
+    match frame.choice {
       :group(group) => {
         choices = board.group(group).choices
         rounds_left = board.timing.rounds
@@ -118,9 +128,11 @@ fn filmed_selections(board: Board, presses: [Millis]) -> List<Choice?> {
     now = time
     position = 0
     shown_for = 0
+    page_rounds = 0
+    has_closed = false
   }
 
-  selections
+  Filmed { selections, message }
 }
 
 type Few = Int where 1 <= it <= 12
@@ -131,13 +143,14 @@ test "presses select what a film of the screen shows" (
   step: Few,
   delay: Few?,
   rounds: Few,
+  linger: Few?,
 ) {
-  timing = scanning.Timing { step, delay: delay else 0, rounds }
+  timing = scanning.Timing { step, delay: delay else 0, rounds, linger }
   parsed = Board { ..parse_board(source), timing }
   var presses = List<Millis>(), session = Session.new(parsed), selections = List<Choice?>()
   for gap in gaps { presses.push((presses.last() else 0) + gap) }
   for time in presses { selections.push(session.press(parsed, time)) }
-  expect selections == filmed_selections(parsed, presses)
+  expect selections == filmed(parsed, presses).selections
 }
 
 test "a replay agrees with the film on any board" (sketch: Sketch, gaps: List<Few>) {
@@ -145,11 +158,5 @@ test "a replay agrees with the film on any board" (sketch: Sketch, gaps: List<Fe
   var presses = List<Millis>()
   for gap in gaps { presses.push((presses.last() else 0) + gap - 1) }
 
-  var filmed = Message.new(parsed.start)
-  for selection in filmed_selections(parsed, presses) {
-    some(:button(button)) = selection else continue
-    if button.action is :act(change, move) { filmed.act(change, move) } else { filmed.undo() }
-  }
-
-  expect replay(parsed, presses).message == filmed
+  expect replay(parsed, presses).message == filmed(parsed, presses).message
 }

@@ -44,6 +44,7 @@ pub data Sketch {
   step: Step,
   delay: Delay,
   rounds: Rounds,
+  linger: Rounds?,
   alphabet: Alphabet,
   home: [Item; most_choices],
   second: Items,
@@ -55,18 +56,32 @@ pub fn Sketch.wait_for(self, position: Int) -> Int { @delay + (2 * position + 1)
 
 pub fn Sketch.source(self) -> Text {
   pages = PageName.all.map(page => @page_source(page)).join("\n")
-  "scan {@step}ms delay {@delay}ms rounds {@rounds}\n{pages}"
+  linger = if @linger is some(rounds) { " linger {rounds}" } else { "" }
+  "scan {@step}ms delay {@delay}ms rounds {@rounds}{linger}\n{pages}"
 }
 
-pub fn Sketch.page_source(self, page: PageName) -> Text {
-  items: [Item] = match page {
+pub fn Sketch.items(self, page: PageName) -> [Item] {
+  match page {
     :home => @home
     :second => @second
     :third => @third
   }
+}
 
+// How many choices the highlight passes in one round of a page.
+pub fn Sketch.page_size(self, page: PageName) -> Int {
+  var size = 0, depth = 0
+  for item in @items(page) {
+    if depth == 0 { size += 1 }
+    depth = max(depth + item.opens - item.closes, 0)
+  }
+
+  size
+}
+
+pub fn Sketch.page_source(self, page: PageName) -> Text {
   var source = "page {page.name} \{", depth = 0
-  for at, item in items {
+  for at, item in @items(page) {
     source.add(" group \"g{at}\" \{".repeat(item.opens))
     source.add(" button \"b{at}\" {@action_source(item)}")
     closes = min(item.closes, depth + item.opens)
