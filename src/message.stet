@@ -15,6 +15,9 @@ pub type Message {
   claim is_well_formed(@words)
   claim can_be_undone(@history, @words)
 
+  // No page is temporary until a button opens one.
+  claim (@history.first()?.view else @view).temporary is none
+
 // Whether each reversal, from the latest back, has the bytes that it means to keep, and leaves
 // well-formed words.
 spec fn can_be_undone(history: [Reversal], words: [u8]) -> Bool {
@@ -55,6 +58,7 @@ pub fn Message.undo(edit self) {
 pub fn Message.close_page(edit self) {
   claim @words == old @words and @is_open == old @is_open
   claim @view == View { page: old @view.page }
+  claim identical(@undone(), (old self).undone())
 
   @view = @view.after(:close)
 }

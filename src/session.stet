@@ -100,8 +100,9 @@ pub fn Session.press(edit self, board: Board, time: Millis) -> Choice? {
   claim if result is not none and seen is some(screen) {
     screen.message.words == old @message.words
       and screen.message.is_open == old @message.is_open
-      and screen.message.view.page == old @message.view.page
-      and if board.timing.linger is none { identical(screen.message, old @message) }
+      and (identical(screen.message, old @message)
+        or (board.timing.linger is not none
+          and screen.message.view == View { page: old @message.view.page }))
   }
 
   @effort = Effort { presses: @effort.presses + 1, waiting: time }
