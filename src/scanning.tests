@@ -25,7 +25,7 @@ test "a group is left after its rounds, but a delayed press still reaches its la
 
 const lingering = Timing { ..timing, linger: 2 }
 
-test "a temporary page is left after its rounds, but a delayed press still reaches its last choice" {
+test "a page closes after its rounds, but a delayed press still reaches its last choice" {
   sizes = Sizes { page: 3, covered: 2 }
   expect lingering.selected(3300, sizes) == on_page(0)
   expect lingering.selected(6299, sizes) == on_page(2)

@@ -26,6 +26,21 @@ expect "a long trace" "$("$PROGRAM" run small.board presses --trace | grep -c bu
 # About the longest sentence that fits in a command's argument.
 round_trip small.board "$(repeat 24000 'maji ')maji"
 
+# Every word here has to wait for its page to close.
+pages='page home { button "maji" word open other } page other { button "chai" word stay }'
+echo "scan 2s linger 3 $pages" > linger.board
+awk 'BEGIN { for (i = 0; i < 1000000; i++) print (1 + 7 * i) "s" }' > waits
+expect "a million closings" "$("$PROGRAM" run linger.board waits | tr ' ' '\n' | grep -c maji)" 1000000
+round_trip linger.board "$(repeat 24000 'maji ')maji"
+
+# This wait ends at the very latest time that a press can have, and there's no time for a second.
+echo "scan 1ms linger 9223372036854775807 $pages" > forever.board
+round_trip forever.board "maji maji"
+expect "the longest waits" \
+  "$(printf '1000000 x maji maji\nmaji maji maji\n' | "$PROGRAM" survey forever.board - | sed 1d)" \
+  "1 x maji maji maji: can't be said
+Total for 1,000,000 of 1,000,001: 2,000,000 presses, 9223372036854775807000s of waiting"
+
 # A million lines with the largest count, on the slowest board. The total is too large for 64 bits.
 echo 'scan 3600s delay 3600s page home { button "chai" button "maji" }' > slow.board
 repeat 1000000 '1000000 x maji maji\n' > day
