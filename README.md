@@ -83,7 +83,8 @@ After the total, a line that begins `Compared on` weighs only the easier, harder
 on both boards. A lost sentence is on neither side of that line, so look for `lost` too.
 
 `--buttons` ends the report with a line for each button except undo, with the most waiting first. A
-button's effort includes selecting its groups, and the lines add up to the total.
+button's effort includes selecting its groups, and any wait for a page to close before it. The lines
+add up to the total.
 
     mwanzo > Haraka > ndiyo: 20 uses, 40 presses, 72s of waiting
 
@@ -92,6 +93,7 @@ button's effort includes selecting its groups, and the lines add up to the total
     scan 1s        # how long each choice is highlighted
     delay 300ms    # how long the person takes to press (0s if it's left out)
     rounds 2       # how often a group is scanned before it's left (2 if it's left out)
+    linger 2       # how often a temporary page is scanned before it closes (never if it's left out)
 
     page mwanzo {  # The person starts on the first page.
       group "Nafsi" {
@@ -137,19 +139,31 @@ quote and `\\` for a backslash.
 `undo` takes back the latest button's words and its change of page, and can be repeated back to the
 start.
 
+With `linger`, someone who opens a temporary page by mistake can just wait. If they select nothing
+while the highlight goes round it that many times, it closes, and the highlight moves straight on to
+the first choice of the page that it covered. The count starts afresh after a button that leaves the
+page showing, and after a group's last round. The words stay as they are, even an unfinished one.
+Closing isn't a press and has no line in a trace, but its time counts as waiting. A plan waits for a
+page to close when that's the easiest way. Only temporary pages close, and any other is scanned for
+as long as it takes.
+
 ## What's proved, checked and tested
 
 **Proved,** for any board once it's been read, and for every call that returns:
 - **Scanning.** A press selects the choice that was highlighted one delay earlier, in the group
-  that's being scanned or on the page that's showing. It selects nothing only if it comes within the
-  delay, and then scanning carries on. Otherwise scanning starts again, in the selected group or at
-  the top of the page. Only a button changes the words or the page, and it does so by its own
-  action.
+  that's being scanned or on the page that was showing then. It selects nothing only if it comes
+  within the delay, and then scanning carries on. Otherwise scanning starts again, in the selected
+  group or at the top of the page. A button changes the words and the page by its own action.
+- **Waiting.** It never changes the words, or finishes one. It changes the page only on a board with
+  `linger`, where a temporary page closes after just that many rounds, onto the page that it
+  covered.
 - **Aim.** A press that's aimed at a position selects it even if it's early or late by less than
-  half a step, counted from the start of that scan.
+  half a step, counted from the start of that scan, or from when a temporary page that was left
+  alone closed by itself.
 - **Undo.** In any session, an undo button gives back exactly the words and the page from before the
-  latest button that's still to be undone, all the way to the start. Groups and too-soon presses in
-  between make no difference.
+  latest button that's still to be undone, all the way to the start. Groups, too-soon presses and
+  pages that closed by themselves in between make no difference. A page that had closed before that
+  button stays closed.
 - **Pages.** Each page action does what its table above says. However many temporary pages are
   opened or kept, closing one shows the page that the person last went to.
 - **Words.** They're always whole characters, with single spaces between words and none around, so
@@ -161,7 +175,8 @@ start.
   effort of the presses aimed at it. The search's copy of the words follows the real ones, and is
   never dropped while it could still become the sentence. If a pass of the search stops for its
   budget, the result is "the budget ran out" or a plan whose last line says so. That the search puts
-  these parts together, and so finds the easiest way whenever there is one, is only tested.
+  these parts together, with waits for pages to close, and so finds the easiest way whenever there
+  is one, is only tested.
 - **Surveys.** Once the list has been read, each sentence gets the plan that `plan` finds for it
   alone, on each board, and a search that gave up never becomes a refusal. The total is those plans'
   efforts, weighed by the counts.
@@ -184,7 +199,8 @@ up to the total.
 - The search as a whole. It's compared with every run of up to five presses on small boards. It's
   also compared with runs of up to twelve (fewer where the board branches a lot) on generated boards
   with nested groups and text that isn't ASCII, with limits, and with budgets that cut it short.
-  Against presses at any times, a plan has to wait no more than half a step longer for each.
+  Both kinds of board are tried with and without `linger`. Against presses at any times, a plan has
+  to wait no more than half a step longer for each.
 - Whole replays, which are compared with a millisecond-by-millisecond film of the screen.
 - Size: test/run.sh tries a million presses, a 120 KB sentence, a 10,000-word board and a list of a
   million lines.
