@@ -149,50 +149,55 @@ as long as it takes.
 
 ## What's proved, checked and tested
 
-**Proved,** for any board once it's been read, and for every call that returns:
-- **Scanning.** A press selects the choice that was highlighted one delay earlier, in the group
-  that's being scanned or on the page that was showing then. It selects nothing only if it comes
-  within the delay, and then scanning carries on. Otherwise scanning starts again, in the selected
-  group or at the top of the page. A button changes the words and the page by its own action.
+**Proved,** for any board. The proofs begin once the board, the presses, the list and the options
+have been read, and end before the answer is printed. They don't rule out a crash or a long wait.
+- **Scanning.** A press selects the choice that was highlighted one delay earlier, in the group or
+  on the page that was being scanned then. Scanning then starts again, in the selected group or at
+  the top of the page. A press selects nothing only if it comes less than one delay after the start
+  or the last selection, and then scanning carries on. A button changes the words and the page by
+  its own action.
 - **Waiting.** It never changes the words, or finishes one. It changes the page only on a board with
   `linger`, where a temporary page closes after just that many rounds, onto the page that it
   covered.
-- **Aim.** A press that's aimed at a position selects it even if it's early or late by less than
-  half a step, counted from the start of that scan, or from when a temporary page that was left
-  alone closed by itself.
-- **Undo.** In any session, an undo button gives back exactly the words and the page from before the
-  latest button that's still to be undone, all the way to the start. Groups, too-soon presses and
-  pages that closed by themselves in between make no difference. A page that had closed before that
-  button stays closed.
+- **Aim.** A press that's aimed at the middle of a highlight, plus the delay, still selects that
+  choice if it's early or late by less than half a step. That's measured from the previous
+  selection, so being early or late moves the right time for every later press. It also holds after
+  a page closes by itself. That a plan's presses are aimed in this way is only tested.
+- **Undo.** An undo button gives back exactly the words and the page from before the latest button
+  that's still to be undone, all the way to the start. Groups, too-soon presses and pages that
+  closed by themselves in between make no difference. A page that had closed before that button
+  stays closed.
 - **Pages.** Each page action does what its table above says. However many temporary pages are
   opened or kept, closing one shows the page that the person last went to.
-- **Words.** They're always whole characters, with single spaces between words and none around, so
-  turning them into text can't panic. Only undo takes anything from a word before the last. That
-  each word action builds the right word is only tested.
+- **Words.** They're always whole characters, with single spaces between words and none around. Only
+  undo takes anything from a word before the last. That each word action builds the right word is
+  only tested.
 - **Effort.** A replay makes each press once and in order. Its effort is the number of presses and
   the time of the last one.
-- **Parts of the search.** Every choice on a page, however deep its group, gets a route with the
-  effort of the presses aimed at it. The search's copy of the words follows the real ones, and is
-  never dropped while it could still become the sentence. If a pass of the search stops for its
-  budget, the result is "the budget ran out" or a plan whose last line says so. That the search puts
-  these parts together, with waits for pages to close, and so finds the easiest way whenever there
-  is one, is only tested.
-- **Surveys.** Once the list has been read, each sentence gets the plan that `plan` finds for it
-  alone, on each board, and a search that gave up never becomes a refusal. The total is those plans'
-  efforts, weighed by the counts.
-- **Comparisons.** Each verdict is as its table says. Both sides of the Compared line weigh just the
-  sentences whose searches finished with a plan on both boards. So it shows fewer presses, or less
-  waiting, only if one of those sentences got easier by that measure.
+- **Parts of the search.** It lists every button, however deep its group, with the right effort for
+  selecting it. It tracks the words correctly, and never judges them hopeless while they could still
+  become the sentence. If it stops for its budget, the result is "the budget ran out" or a plan
+  whose last line says so.
+- **Surveys.** Each sentence gets the plan that `plan` finds for it alone, on each board, and a
+  search that gave up never becomes a refusal. The total is those plans' efforts, weighed by the
+  counts.
+- **Comparisons.** Each verdict follows from the two searches' results as its table says. Both sides
+  of the Compared line weigh just the sentences whose searches finished with a plan on both boards.
+  So it shows fewer presses, or less waiting, only if one of those sentences now has a plan that's
+  easier by that measure.
 
-**Checked on every call:** before a plan is printed, its text is read back and replayed. It has to
-say exactly the sentence, with no more presses or waiting than the options allow. It's proved that
-no plan is returned without passing that check, and a plan that failed it would be a panic. Plans
-in a survey pass the same check. `--buttons` also checks that each plan ends with a button, and
-presses only those that it lists. Given that, it's proved that the buttons' presses and waiting add
-up to the total.
+It isn't proved that a plan is the easiest, or that a refused sentence really can't be said. Both
+are only tested, and a survey's totals and verdicts rely on them.
+
+**Checked on every call:** before a plan is printed or used in a survey, its text is read back and
+replayed. It has to say exactly the sentence, with no more presses or waiting than the options
+allow. It's proved that no plan skips this check. If one failed it, the program would crash rather
+than show it. `--buttons` also checks that each plan ends with a button, and presses only those that
+it lists. Given that, it's proved that the buttons' presses and waiting add up to the total.
 
 **Only tested:**
 - Reading boards, times, lists and the command line, the printed text, and the program's exit codes.
+  That includes a survey's "(may be easier)" marks, and which board it shows as the earlier one.
   Generated boards are read and written back, and are planned and run through the command line.
 - Which button a survey charges for each press, and the order of the buttons. Whole surveys of
   generated boards are compared with adding up what `plan` prints for each sentence.
