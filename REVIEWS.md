@@ -48,3 +48,48 @@ Each of these follows README.md or NOTES.md, but could hurt a user. The worst is
    neither undo nor leave. `linger` doesn't help, since the page was reached by `go`.
 8. **`plan` can refuse a limit that the person could meet.** It refuses `ndiyo --max-waiting 3s` on
    the Swahili board, though `2.3s 2.6s` says it. The refusal does name the aiming.
+
+## 2027-01-09, second review, at bf64470
+
+**No bug found.** This review looked where the first didn't.
+
+### What was tried
+- Long plans, of up to 128 presses, against a separate search on about 3,000 random boards. The
+  limits were set at each best trade of presses for waiting, and just under it. All 13,500 plans
+  and 4,400 refusals agreed. Another 3,100 searches ran out of budget, and weren't compared.
+- Boards with real irregular verbs and plurals (up to 500 endings), a 10,000-word vocabulary as a
+  survey, and paragraphs of up to 400 words with limits that don't bind.
+- Every Unicode character but NUL, space and the line ends, in a label, through plan, run and survey.
+  Each was said exactly or refused as a mistake in the board.
+- 12,000 sample boards with a word or two changed, with presses up to the latest time. None crashed.
+- Sentences that look like options, files in other encodings, joined boards and joined plans, slow
+  and non-blocking pipes, a terminal, a limit on the output's size, and a 300 MB file of presses.
+- README.md's release command on a clean clone, and its examples of run, plan and survey.
+
+### For the owner to decide
+Each of these follows README.md, but could hurt a user. The worst is first. "The rub-out button" is
+`button "Rub" ending "a" to "" or … "z" to ""`, put last on the English board's letters page so that
+it moves no other button.
+
+1. **A plan that "may be easier" can be far harder.** With the rub-out button, `I went to the doctor`
+   is planned at 21 presses and 66.6s. The plan from before, 16 presses and 46s, still says it.
+   `we went to school` got its old plan back with 100 times the budget, which took 44 seconds and
+   5 GB. The plans are marked, as the survey's ticket asked. But rule 5 in NOTES.md says that I'm
+   never shown a harder way because the search gave up. Should that rule allow a marked plan?
+2. **An irregular ending also changes longer words.** On
+   `scan 1s page a { button "heat" button "-ed" ending "eat" to "ate" or "" to "ed" }`, the presses
+   `0.5s 2s` say `hate`. The helper has to think of each such word and list it first. Should there
+   be an ending that fits only a whole word?
+3. **Adding `stay` to a plain button silences it.** `button "hot"` says `hot`, but
+   `button "hot" stay` says nothing, and needs to be `word stay`. As written, it changes neither
+   the words nor the page. Should such a button be a mistake in the board?
+4. **Irregular verbs multiply a survey's time.** 1,000 sentences took 0.2 seconds on the English
+   board, 11 with 366 endings, and 34 with 504. With the rub-out button too, just 20 sentences took
+   79 seconds, so 1,000 would take about an hour. `--budget 50000` gave the same total for the 20 in
+   0.6 seconds. This adds weight to the first review's second point.
+5. **The English sample board says `gos`.** That's `go` and then `-s`, so `goes` has to be spelled.
+   Plans also use accidents that nobody would think of, such as `we` and `-ing` for `wing`, which
+   makes a board look easier than it is.
+6. **NOTES.md is a little off about counts.** It says that with "other spacing around the `x`", a
+   count is part of the sentence. With two spaces after the `x`, it's still a count. The program
+   does what the survey's ticket asked, so it's the note that could change.
