@@ -547,6 +547,32 @@ test "a plan may wait for a page to close, which a survey charges to the next bu
   })
 }
 
+// The English board, with a button that rubs out any letter. It's last, so it moves no other.
+fn with_rub_out() -> Text {
+  swaps = "abcdefghijklmnopqrstuvwxyz".char_list().map(letter => "\"{letter}\" to \"\"")
+  "{english.trim_end().trim_suffix("}")} button \"Rub\" ending {swaps.join(" or ")} }"
+}
+
+test "a rub-out button doesn't make a plan harder" with scenarios {
+  with_boards(() => {
+    expect surveyed(with_rub_out(), "3 x I went to the doctor\nmy friend made tea\n")
+      == printed(0, [
+        "3 x I went to the doctor: 16 presses, 46s of waiting (may be easier)",
+        "1 x my friend made tea: 13 presses, 35.8s of waiting (may be easier)",
+        "Total for 4 of 4: 61 presses, 173.8s of waiting (may be easier)",
+      ])
+  })
+}
+
+test "a rub-out button doesn't take away a plan that's within the limits" with scenarios {
+  with_boards(() => {
+    expect surveyed(with_rub_out(), "I went to the doctor\n", "--max-presses 16") == printed(0, [
+      "1 x I went to the doctor: 16 presses, 46s of waiting (may be easier)",
+      "Total for 1 of 1: 16 presses, 46s of waiting (may be easier)",
+    ])
+  })
+}
+
 type LineCount = Int where 1 <= it <= 1_000_000
 data ListLine { count: LineCount, walk: Walk, is_from_old_board: Bool }
 type SearchBudget = Int where 0 <= it <= 2000
