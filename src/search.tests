@@ -1,6 +1,7 @@
+import arrays
 import ./parser { parse_board }
 import ./session { Session, replay }
-import ./sketches { Sketch, most_choices }
+import ./sketches { Item, Letter, Sketch, most_choices }
 
 // Each press takes 1s, and another 2s for each choice that it lets pass.
 fn board_of(pages: Str) -> Board { parse_board("scan 2s {pages}") }
@@ -374,5 +375,42 @@ test "a search that's cut short never calls a sentence unsayable, or a harder wa
     if found.is_easiest and known is some(effort) {
       expect in_order_of(least, replayed.effort) <= in_order_of(least, effort)
     }
+  }
+}
+
+// An undo button is as good as one that's never pressed, since no plan needs it.
+fn never_removing(item: Item) -> Item {
+  some((:endings(swaps), _)) = item.action else return item
+  if swaps.any(((_, to)) => to.is_empty()) { Item { ..item, action: none } } else { item }
+}
+
+type Place = Int where 0 <= it < most_choices
+
+test "on any budget, a remover never makes a plan harder or takes it away, but for its place" (
+  drawn: Sketch,
+  place: Place,
+  removed: Letter,
+  least: Measure,
+  budget: SmallBudget,
+  max_presses: FewPresses?,
+  max_waiting: ShortWait?,
+) {
+  var sketch = copy drawn
+  sketch.home[place].action = (:endings([([removed], [])]), :close)  // It may have others too.
+  plain_sketch = Sketch {
+    ..sketch,
+    home: arrays.map(sketch.home, never_removing),
+    second: sketch.second.map(never_removing),
+    third: sketch.third.map(never_removing),
+  }
+
+  (parsed, plain) = (parse_board(sketch.source()), parse_board(plain_sketch.source()))
+  for sentence in survey_of(plain_sketch, plain).sentences(sketch) {
+    request = Request { sentence, budget, least, max_presses, max_waiting }
+    rival = find_way(plain, request) catch _ { continue }
+    found = replay(parsed, find_way(parsed, request).presses)
+    expect found.message.speech() == sentence
+    expect in_order_of(least, found.effort)
+      <= in_order_of(least, replay(plain, rival.presses).effort)
   }
 }
