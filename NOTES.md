@@ -1,7 +1,10 @@
 # Notes
 
 ## Open questions
-None.
+- Should a plan that presses one remover be safe from another? A search that gives up falls back on
+  pressing no remover at all, as the ticket asks. So a second remover can still hide a way that needs
+  the first, and the plan is then marked, or the budget runs out. Trying each set of removers would
+  take more than the budget again.
 
 ## Rules that must always hold
 1. A press selects what was highlighted when I reacted: the time of the press, less my delay.
@@ -9,15 +12,18 @@ None.
    keep undoing all the way to the start.
 3. If I replay the presses that were proposed for a sentence, I say exactly that sentence.
 4. A temporary page never loses my place: when it closes, I'm back on the page that it covered.
-5. I'm never told that a sentence can't be said, or shown a harder way than there is, because the
-   search gave up or overlooked something.
+5. I'm never told that a sentence can't be said when it can. A plan is marked if the search gave up,
+   and only a marked plan may be harder than the best. Even then, it's at least as easy as what the
+   same options find when the removers keep their places but are never pressed, and if that finds a
+   way, there's a plan. A *remover* is a button with an ending that's swapped for `""`.
 6. The effort that's reported is the effort that the presses take, and a plan stays within the
    limits that I gave.
 7. A sentence's effort in a survey is what `plan` gives it alone, whatever else is in the list.
 8. The buttons' presses and waiting add up exactly to the survey's total.
 9. A board never looks better in a comparison because it lost a sentence, or because a search gave
    up.
-10. A board without `linger` gives every answer that it gave before there was such a setting.
+10. A board without `linger` gives every answer that it gave before there was such a setting, except
+    where a ticket has since changed that answer.
 11. Waiting alone never changes my words.
 
 ## Other rules
@@ -60,6 +66,9 @@ None.
   comparing about 500 bytes each.
 - Working out beforehand which words are hopeless may take as much work as the budget again. If it
   needs more, the search does without, and is then likelier to run out of budget.
+- A button is a remover even if its other endings add something, or if it swaps `""` for `""`.
+- A plan that's found without the removers is always marked, and is used only if it's easier than
+  the one that was found with them, or there was none.
 - Reading the board, listing its routes and printing the plan aren't charged to the budget. They
   take time in proportion to the board or the plan.
 - In a list, `20 x` alone is a count without a sentence. Whatever follows a count is the sentence,

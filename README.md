@@ -42,7 +42,11 @@ of presses:
 | `--budget 5000000` | Limits the search's steps, of which trying a button is one. Very long texts or hundreds of endings use it up sooner. On the hardest boards that were tried, this default took up to 5 seconds and 600 MB. |
 
 The plan is the easiest of all that are aimed in that way, unless its last line says that the budget
-ran out. That mostly happens on boards with a button that takes endings away.
+ran out. That mostly happens on boards with a *remover*, which is a button with an ending that's
+swapped for `""`. There, a search that gives up is followed by a second one, in which the removers
+keep their places but are never pressed, and the easier plan is shown. The second search has the
+whole budget again, so the limit on such a board is twice the budget's work. The plan is still
+marked, since a way that presses a remover may be easier.
 
 | Exit code | Meaning |
 |-|-|
@@ -177,7 +181,9 @@ have been read, and end before the answer is printed. They don't rule out a cras
 - **Parts of the search.** It lists every button, however deep its group, with the right effort for
   selecting it. It tracks the words correctly, and never judges them hopeless while they could still
   become the sentence. If it stops for its budget, the result is "the budget ran out" or a plan
-  whose last line says so.
+  whose last line says so. Such a plan is no harder than the second search's, and the budget isn't
+  said to have run out if that found a way. That the second search leaves out just the removers is
+  only tested.
 - **Surveys.** Each sentence gets the plan that `plan` finds for it alone, on each board, and a
   search that gave up never becomes a refusal. The total is those plans' efforts, weighed by the
   counts.
@@ -205,7 +211,8 @@ it lists. Given that, it's proved that the buttons' presses and waiting add up t
   also compared with runs of up to twelve (fewer where the board branches a lot) on generated boards
   with nested groups and text that isn't ASCII, with limits, and with budgets that cut it short.
   Both kinds of board are tried with and without `linger`. Against presses at any times, a plan has
-  to wait no more than half a step longer for each.
+  to wait no more than half a step longer for each. On small budgets, boards with removers are
+  compared with the same boards with undo buttons in those places.
 - Whole replays, which are compared with a millisecond-by-millisecond film of the screen.
 - Size: test/run.sh tries a million presses, a 120 KB sentence, a 10,000-word board and a list of a
   million lines.

@@ -7,6 +7,9 @@
 // If endings can shorten a word, there may be endless ways to stray from the sentence and come
 // back. So the search is made in passes, each of which lets the words stray further, and a way from
 // an early pass is there to fall back on when the budget runs out.
+//
+// A remover makes so many words hopeful that the budget may run out before a plain way is reached.
+// So a search that gave up is followed by one that never presses a remover, on a fresh budget.
 import ./board { Board, Choice, PageId, View }
 import ./meter { Budget, Meter, Spent }
 import ./routes { Route }
@@ -98,11 +101,58 @@ fn change_of(choice: Choice) -> Change? {
   if choice is :button(button) and button.action is :act(change, _) { change } else { none }
 }
 
+// The search never tries undo, so as an undo button a remover keeps its place but isn't pressed.
+fn set_removers_aside(edit choices: [Choice]) {
+  for edit choice in choices {
+    if edit choice is :button(button) and button.action is :act(change, _) and change.is_remover() {
+      button.action = :undo
+    }
+  }
+}
+
+fn without_removers(take board: Board) -> Board {
+  for edit page in board.pages { set_removers_aside(edit page.choices) }
+  for edit group in board.groups { set_removers_aside(edit group.choices) }
+  board
+}
+
+fn Found.rank(self, least: Measure) -> (Int, Int) {
+  least.rank(Effort { presses: @presses.size, waiting: @presses.last() else 0 })
+}
+
 pub fn find_way(board: Board, request: Request) -> Found {
   // A search that gave up says so, whether or not it had found a way by then.
   claim if succeeds { result.is_easiest == (Search.run_pass never failed) }
   claim (fails NotFound { reason: :out_of_budget, .. }) == (fails and Search.run_pass failed _)
 
+  // Giving up never leaves the person worse off than never pressing the removers.
+  claim if search_board(without_removers(board), request) returns plain {
+    not (fails NotFound { reason: :out_of_budget, .. })
+      and if succeeds and not result.is_easiest {
+        result.rank(request.least) <= plain.rank(request.least)
+      }
+  }
+
+  found = search_board(board, request) catch failure {
+    if failure.reason is not :out_of_budget { fail failure }
+    return fallback(board, request) else fail failure
+  }
+
+  if found.is_easiest { return found }
+  plain = fallback(board, request) else return found
+  if plain.rank(request.least) < found.rank(request.least) { plain } else { found }
+}
+
+// Returns the way that's found without pressing a remover, if the board has any. It's never called
+// the easiest, and its absence is no refusal, since a remover might have helped.
+fn fallback(board: Board, request: Request) -> Found? {
+  plain = without_removers(board)
+  if plain == board { return none }
+  found = search_board(plain, request) catch _ { return none }
+  Found { ..found, is_easiest: false }
+}
+
+fn search_board(board: Board, request: Request) -> Found {
   all_routes = board.pages.map(page => routes.routes_on(board, page))
   changes = all_routes.flat_map(on_page => on_page.filter_map(route => change_of(route.choice)))
   var search = Search {

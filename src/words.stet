@@ -44,6 +44,11 @@ fn Ending.fits(self, words: [u8]) -> Bool {
   not @to.is_empty() or not (rest.is_empty() or rest.ends_with(" "))
 }
 
+// A *remover* has an ending that's swapped for nothing.
+pub fn Change.is_remover(self) -> Bool {
+  self is :endings(endings) and endings.any(ending => ending.to.is_empty())
+}
+
 // What a change comes to: it removes `dropped` bytes from the end, and then adds some.
 pub data Splice { dropped: Size = 0, added: List<u8> = [], is_open: Bool }
 
