@@ -573,6 +573,32 @@ test "a rub-out button doesn't take away a plan that's within the limits" with s
   })
 }
 
+// It has "!" only in a label, and its remover keeps a search from ever finishing.
+const thanks = `scan 1s page home { button "thank you" button "tea" button "-s" suffix "s"`
+  + ` button "one!" ending "s" to "" }`
+
+test "a sentence is lost with the only button that wrote one of its characters" with scenarios {
+  with_boards(() => {
+    write_file("old.board", thanks.replace("}", `button "!" suffix }`))
+    expect surveyed(thanks, "3 x thank you!\n2 x teas\n", "--against old.board") == printed(1, [
+      "3 x thank you!: can't be said; before: 2 presses, 5s of waiting; lost",
+      "2 x teas: 2 presses, 4s of waiting; before: 2 presses, 4s of waiting; same",
+      "Total for 2 of 5: 4 presses, 8s of waiting",
+      "Compared on 2: 4 presses, 8s of waiting; before: 4 presses, 8s of waiting",
+    ])
+  })
+}
+
+test "plan names the first character that no button writes, even with no budget" with scenarios {
+  with_boards(() => {
+    write_file("b", thanks)
+    expect run_command("plan b 'that’s tea!' --budget 0")
+      == refusal(1, `this board can't say that: no button writes "’" (U+2019)`)
+    expect run_command("plan b 'thank you!'")
+      == refusal(1, `this board can't say that: no button writes "!" (U+0021)`)
+  })
+}
+
 type LineCount = Int where 1 <= it <= 1_000_000
 data ListLine { count: LineCount, walk: Walk, is_from_old_board: Bool }
 type SearchBudget = Int where 0 <= it <= 2000
