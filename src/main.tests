@@ -646,3 +646,34 @@ test "a survey is what a helper would get by adding up each sentence's own plan"
       == by_hand.survey(sketch, entries, least.name, max_presses is not none)
   })
 }
+
+// A sketch's labels have a "0", and "ű" has the first byte of "ũ" and "ū".
+type Typed = first | second | space | from_label | look_alike
+type Typing = List<Typed> where it.size <= 4
+
+test "on any budget, plan refuses by a character just when no button writes it" (
+  sketch: Sketch,
+  typing: Typing,
+  budget: SearchBudget,
+  max_presses: Position?,
+) with scenarios {
+  with_boards(() => {
+    write_file("b", sketch.source())
+    characters = typing.map(typed => match typed {
+      :first => sketch.alphabet.first
+      :second => sketch.alphabet.second
+      :space => " "
+      :from_label => "0"
+      :look_alike => "ű"
+    })
+
+    limit = if max_presses is some(most) { "--max-presses {most}" } else { "" }
+    planned = run_command("plan b '{characters.join("")}' --budget {budget} {limit}")
+    if characters.first_where(c => c != " " and not sketch.written().contains(c)) is some(missing) {
+      expect planned.exit_code == 1 and planned.stdout.is_empty()
+      expect planned.stderr.contains("can't say that: no button writes \"{missing}\" (U+")
+    } else {
+      expect not planned.stderr.contains("no button writes")
+    }
+  })
+}

@@ -115,6 +115,24 @@ fn Sketch.action_source(self, item: Item) -> Text {
   }
 }
 
+// All the text that the buttons add. It has none of their labels, or the endings that they replace.
+pub fn Sketch.written(self) -> Text {
+  var letters = List<Letter>()
+  for page in PageName.all {
+    for item in @items(page) {
+      (change, _) = item.action else continue
+      match change {
+        :nothing | :space => {}
+        :word(stem) | :prefix(stem) | :suffix(stem) => letters.extend([stem.head] + stem.rest)
+        :phrase(one, other) => letters.extend([one, other])
+        :endings(swaps) => letters.extend(swaps.flat_map(((_, to)) => to))
+      }
+    }
+  }
+
+  @spelled(letters)
+}
+
 fn Sketch.quoted(self, letters: [Letter]) -> Text { "\"{@spelled(letters)}\"" }
 
 fn Sketch.spelled(self, letters: [Letter]) -> Text {
