@@ -5,6 +5,8 @@
   pressing no remover at all, as the ticket asks. So a second remover can still hide a way that needs
   the first, and the plan is then marked, or the budget runs out. Trying each set of removers would
   take more than the budget again.
+- Should a refused sentence be `lost` if the earlier board's plan is marked? It's `unsure`, as for
+  any search that ran out of budget, though that plan shows that it could be said. The exit code is 1.
 
 ## Rules that must always hold
 1. A press selects what was highlighted when I reacted: the time of the press, less my delay.
@@ -66,6 +68,9 @@
   comparing about 500 bytes each.
 - Working out beforehand which words are hopeless may take as much work as the budget again. If it
   needs more, the search does without, and is then likelier to run out of budget.
+- A character that no button writes is one code point, so a loose accent counts by itself. A button
+  writes all of its new endings, even if they never fit or its page can't be reached.
+- `plan` names an unwritten character even if there are limits. A survey doesn't name it.
 - A button is a remover even if its other endings add something, or if it swaps `""` for `""`.
 - A plan that's found without the removers is always marked, and is used only if it's easier than
   the one that was found with them, or there was none.

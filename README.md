@@ -48,6 +48,12 @@ keep their places but are never pressed, and the easier plan is shown. The secon
 whole budget again, so the limit on such a board is twice the budget's work. The plan is still
 marked, since a way that presses a remover may be easier.
 
+A sentence with a character, other than a space, that no button writes is refused whatever the
+budget. A button writes only the text that its word action adds, which may be its label.
+
+    $ out/oneswitch plan boards/english.board "thank you!"
+    oneswitch: this board can't say that: no button writes "!" (U+0021)
+
 | Exit code | Meaning |
 |-|-|
 | 1 | The board can't say the sentence, or not within the limits on effort by presses aimed in that way. |

@@ -106,6 +106,13 @@ fn explain(failure: NotFound, request: Request) -> Stop {
   reached = request.sentence.first_bytes(failure.reached)
   progress = if reached.is_empty() { "" } else { " (the search got as far as \"{reached}\")" }
   match failure.reason {
+    :unwritten(character) => {
+      code = Int(character).hex(4).upper_ascii()
+      Stop {
+        exit: :no_way,
+        message: "this board can't say that: no button writes \"{character}\" (U+{code})",
+      }
+    }
     :impossible => Stop { exit: :no_way, message: "this board can't say that{progress}" }
     :over_limits => Stop {
       exit: :no_way,

@@ -176,6 +176,8 @@ test "a plan can be given to run, and says its sentence with the same effort" wi
 test "no way and no budget left have their own exit codes" with scenarios {
   with_boards(() => {
     expect run_command("plan swahili 'ninataka x'")
+      == refusal(1, `this board can't say that: no button writes "x" (U+0078)`)
+    expect run_command("plan swahili 'ninataka ?'")
       == refusal(1, `this board can't say that (the search got as far as "ninataka")`)
     expect run_command("plan swahili maji --budget 0")
       == refusal(3, "the budget ran out, but a larger --budget may find a way")
@@ -596,6 +598,8 @@ test "plan names the first character that no button writes, even with no budget"
       == refusal(1, `this board can't say that: no button writes "’" (U+2019)`)
     expect run_command("plan b 'thank you!'")
       == refusal(1, `this board can't say that: no button writes "!" (U+0021)`)
+    expect run_command("plan b 'tea🙂' --max-presses 1")
+      == refusal(1, `this board can't say that: no button writes "🙂" (U+1F642)`)
   })
 }
 

@@ -11,6 +11,7 @@
 // A remover makes so many words hopeful that the budget may run out before a plain way is reached.
 // So a search that gave up is followed by one that never presses a remover, on a fresh budget.
 import ./board { Board, Choice, PageId, View }
+import ./characters { first_unwritten }
 import ./meter { Budget, Meter, Spent }
 import ./routes { Route }
 import ./scanning { Millis }
@@ -55,7 +56,11 @@ fn Request.limit_used(self, effort: Effort) -> Int {
 pub data Found { presses: List<Millis>, is_easiest: Bool }
 
 // Why the search ended without a way. Only `out_of_budget` leaves open whether there is one.
-pub type Reason = impossible | over_limits | out_of_budget
+pub type Reason =
+  | unwritten(Char)  // No button writes this character of the sentence.
+  | impossible
+  | over_limits
+  | out_of_budget
 
 // `reached` is how many bytes of the sentence the search managed to say.
 pub data NotFound { reason: Reason, reached: Size }
@@ -155,6 +160,10 @@ fn fallback(board: Board, request: Request) -> Found? {
 fn search_board(board: Board, request: Request) -> Found {
   all_routes = board.pages.map(page => routes.routes_on(board, page))
   changes = all_routes.flat_map(on_page => on_page.filter_map(route => change_of(route.choice)))
+  if first_unwritten(request.sentence, changes) is some(character) {
+    fail NotFound { reason: :unwritten(character), reached: 0 }
+  }
+
   var search = Search {
     request,
     target: Target(request.sentence, changes, request.budget),

@@ -62,15 +62,18 @@ test "a way may go through other pages, and through words that aren't in the sen
 
 test "a sentence that can't be said is told apart from a budget that's too small" {
   pages = `page home { button "maji" button "chai" }`
-  expect find(pages, "maji moto") fails NotFound { reason: :impossible, reached: 4 }
-  expect find(pages, each("maji ", "maji  chai", "Maji")) fails NotFound { reason: :impossible, .. }
+  expect find(pages, "maji mama") fails NotFound { reason: :impossible, reached: 4 }
+  expect find(pages, each("maji ", "maji  chai")) fails NotFound { reason: :impossible, .. }
+  expect find(pages, "maji moto") fails NotFound { reason: :unwritten('o'), .. }
+  expect find(pages, "Maji") fails NotFound { reason: :unwritten('M'), .. }
   expect find(pages, "maji chai", budget: 3) fails NotFound { reason: :out_of_budget, reached: 4 }
   expect find(pages, "maji chai", budget: 4) == [1000, 4000]
 }
 
 test "the budget ends a search that could stray for ever" {
   pages = `page home { button "s" suffix button "one" ending "s" to "" }`
-  expect find(pages, "x") fails NotFound { reason: :out_of_budget, .. }
+  expect find(pages, "s s") fails NotFound { reason: :out_of_budget, .. }
+  expect find(pages, "x") fails NotFound { reason: :unwritten('x'), .. }
 }
 
 test "if the budget runs out, a way that strays less is given, but not called the easiest" {
@@ -116,7 +119,7 @@ test "with too many endings to lay tracks for, a way through one of them is stil
 
   many = board_of(pages + " }")
   expect find_way(many, Request { sentence: "pikiwa", budget: 1000 }).presses == [1000, 4000]
-  expect find_way(many, Request { sentence: "maji", budget: 1000 }) fails NotFound {
+  expect find_way(many, Request { sentence: "kipi", budget: 1000 }) fails NotFound {
     reason: :out_of_budget,
     ..,
   }
@@ -364,6 +367,8 @@ test "with nested groups and any script, the search finds exactly the best way, 
     if survey.easiest(request) is some(effort) {
       found = replay(parsed, find_presses(parsed, request))
       expect found.message.speech() == sentence and found.effort == effort
+    } else if sentence.char_list().any(c => c != ' ' and not sketch.written().contains("{c}")) {
+      expect find_way(parsed, request) fails NotFound { reason: :unwritten(_), .. }
     } else {
       expect find_way(parsed, request) fails NotFound { reason: :impossible | :over_limits, .. }
     }

@@ -40,7 +40,7 @@ pub fn outcome_of(board: Board, request: Request) -> Outcome {
 
   proposal = propose(board, request) catch failure {
     return match failure.reason {
-      :impossible | :over_limits => :refused
+      :unwritten(_) | :impossible | :over_limits => :refused
       :out_of_budget => :gave_up
     }
   }

@@ -85,6 +85,7 @@ expect "a deep survey" "$(echo deep | "$PROGRAM" survey deep.board - --buttons |
   "home$(repeat 200000 ' > g') > deep: 1 use, 200,001 presses, 100000.5s of waiting"
 
 # Any letter can be rubbed out here, so nothing is hopeless and the whole default budget is used.
+# The letter is on the board, but nothing says a space before it.
 awk 'BEGIN {
   print "scan 1s page home {"
   for (c = 97; c <= 122; c++) printf "button \"%c\" suffix\n", c
@@ -93,7 +94,7 @@ awk 'BEGIN {
   print " }"
 }' > endless.board
 code=0
-"$PROGRAM" plan endless.board "?" > out 2> err || code=$?
+"$PROGRAM" plan endless.board " a" > out 2> err || code=$?
 expect "an endless search" "$code $(cat out err)" \
   "3 oneswitch: the budget ran out, but a larger --budget may find a way"
 
