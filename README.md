@@ -190,6 +190,9 @@ have been read, and end before the answer is printed. They don't rule out a cras
   whose last line says so. Such a plan is no harder than the second search's, and the budget isn't
   said to have run out if that found a way. That the second search leaves out just the removers is
   only tested.
+- **Unwritten characters.** If a list of word actions makes a sentence be refused for a character,
+  they can't say it in any order. That the search is given all of the board's word actions, and that
+  the first such character is always found, are only tested.
 - **Surveys.** Each sentence gets the plan that `plan` finds for it alone, on each board, and a
   search that gave up never becomes a refusal. The total is those plans' efforts, weighed by the
   counts.
@@ -198,8 +201,8 @@ have been read, and end before the answer is printed. They don't rule out a cras
   So it shows fewer presses, or less waiting, only if one of those sentences now has a plan that's
   easier by that measure.
 
-It isn't proved that a plan is the easiest, or that a refused sentence really can't be said. Both
-are only tested, and a survey's totals and verdicts rely on them.
+It isn't proved that a plan is the easiest, or that a sentence that's refused for any other reason
+really can't be said. Both are only tested, and a survey's totals and verdicts rely on them.
 
 **Checked on every call:** before a plan is printed or used in a survey, its text is read back and
 replayed. It has to say exactly the sentence, with no more presses or waiting than the options
