@@ -141,6 +141,26 @@ test "bad input is refused, with its file and place" with scenarios {
   })
 }
 
+test "a button whose only action is stay is a mistake, which suggests word stay" with scenarios {
+  with_boards(() => {
+    write_file(
+      "a.board",
+      """
+        scan 1s
+        page home \{ button "Things" open things }
+        page things \{
+          button "hot" stay
+          button "tea"
+          button "Back" close
+        }
+        """,
+    )
+
+    expect run_command("run a.board", input: "0.5s 1s\n")
+      == refusal(2, "a.board:4:10: stay alone does nothing; to say the label, write word stay")
+  })
+}
+
 test "a plan lists each press, and then the speech and its effort" with scenarios {
   with_boards(() => {
     expect run_command("plan swahili sitaki").stdout.lines() == [
