@@ -1,3 +1,4 @@
+import ./message { Message }
 import ./sketches { LineEnd, PageName, Sketch }
 
 const sample = """
@@ -107,6 +108,22 @@ test "words can't be empty or have stray spaces" {
 test "a button can't have actions that contradict each other" {
   actions = each("undo stay", "word undo", "undo undo", "word space", "stay close", "stay word")
   expect mistake(with_button("\"a\" {actions}")).contains("a button has undo alone, or one")
+}
+
+test "whatever its actions, a button that's accepted can change the words or the page" {
+  words = each("", "word", "prefix", "suffix", "space", `ending "i" to "a"`)
+  page = each("", "close", "stay", "go home", "open home")
+  button = "\"a\" {words} {page}"
+  if mistake(with_button(button)) != "none" {
+    expect words == "" and page == "stay"
+    return
+  }
+
+  // It's pressed on another page, a temporary one, in the middle of a word.
+  :act(change, move) = action_of(button) else panic("it isn't undo")
+  before = Message.new(PageId(0)).acted(:prefix("ni"), :open(PageId(1)))
+  after = before.acted(change, move)
+  expect (after.words, after.is_open, after.view) != (before.words, before.is_open, before.view)
 }
 
 test "a damaged board is read or refused, without a panic" (position: u16, new_byte: u8?) {
