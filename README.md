@@ -126,7 +126,8 @@ which may be groups too. After a button, or a group's last round, scanning start
 of the page. A press selects what was highlighted one `delay` earlier.
 
 A button with no action adds its label as a word. Otherwise it has `undo` alone, or a word action, a
-page action, or one of each in that order.
+page action, or one of each in that order. `stay` alone would do nothing, so it's a mistake in the
+board. To say the label and keep the page, write `word stay`.
 
 | Word action | What it does |
 |-|-|

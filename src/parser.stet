@@ -154,6 +154,10 @@ fn Parser.button(edit self) -> Button {
     )
   }
 
+  if change is none and move is some(:stay) {
+    fail @scanner.error_at(start, "stay alone does nothing; to say the label, write word stay")
+  }
+
   action: Action = if is_undo {
     :undo
   } else if change is none and move is none {

@@ -212,9 +212,15 @@ table Pages | source: Str {
 
 type Buttons = [(Words, Pages); 6]
 
+fn button_source(change: Words, move: Pages) -> Text {
+  // A board can't have stay alone.
+  words: Words = if change is :nothing and move is :stay { :space } else { change }
+  "button \"x\" {words.source} {move.source}"
+}
+
 fn small_board(buttons: Buttons, settings: Str = "") -> Board {
-  [a, b, c, d, e, f] = buttons.map(((change, move)) => "button \"x\" {change.source} {move.source}")
-    else panic("there are six")
+  [a, b, c, d, e, f] =
+    buttons.map(((change, move)) => button_source(change, move)) else panic("there are six")
   first = "page first \{ {a} group \"g\" \{ {b} {c} } {d} }"
   board_of("delay 6s {settings} {first} page second \{ {e} button \"u\" undo {f} }")
 }

@@ -95,6 +95,7 @@ pub fn Sketch.page_source(self, page: PageName) -> Text {
 fn Sketch.action_source(self, item: Item) -> Text {
   (change, move) = item.action else return "undo"
   words = match change {
+    :nothing if move is :stay => "space "  // A board can't have stay alone.
     :nothing => ""
     :word(stem) => "word {@quoted([stem.head] + stem.rest)} "
     :phrase(one, other) => "word \"{@spelled([one])} {@spelled([other])}\" "
