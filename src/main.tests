@@ -415,6 +415,36 @@ test "a mistake in the list gives its place, and no report" with scenarios {
   })
 }
 
+const motoring =
+  `scan 1s page home { button "ndiyo" button "hapana" button "maji" button "4x4" button "gari" }`
+
+test "a count may have commas, either x, and any blanks before the x" with scenarios {
+  with_boards(() => {
+    day = "1,000 x ndiyo\n20x ndiyo\n5 X hapana\n3\tx\tmaji\n4x4 gari\n2  x 4x4 gari\n"
+    expect surveyed(motoring, day) == printed(0, [
+      "1,020 x ndiyo: 1 press, 0.5s of waiting",
+      "5 x hapana: 1 press, 1.5s of waiting",
+      "3 x maji: 1 press, 2.5s of waiting",
+      "3 x 4x4 gari: 2 presses, 8s of waiting",
+      "Total for 1,031 of 1,031: 1,034 presses, 549s of waiting",
+    ])
+
+    expect surveyed(motoring, "ndiyo\n1,00 x maji\n")
+      == refusal(2, "day.txt:2:1: a count's commas must mark thousands, as in 1,000")
+  })
+}
+
+test "saved lists can be joined, each with its byte-order mark" with scenarios {
+  with_boards(() => {
+    lines = ["ndiyo", "# At school", "5 x hapana", "", "ndiyo"]
+    expect surveyed(motoring, lines.map(line => "\u{feff}{line}\r\n").join("")) == printed(0, [
+      "2 x ndiyo: 1 press, 0.5s of waiting",
+      "5 x hapana: 1 press, 1.5s of waiting",
+      "Total for 7 of 7: 7 presses, 8.5s of waiting",
+    ])
+  })
+}
+
 const rearranged = """
   scan 1s
   delay 300ms
