@@ -1,3 +1,4 @@
+import ./report { number_text }
 import ./sketches { LineBreak }
 
 fn listed(text: Str) -> List<Text> {
@@ -62,4 +63,56 @@ test "any line ending ends a sentence or a comment, and counts as one line" {
   text = "a{end}# b{end}{end}2 x c{end}"
   expect listed(text) == ["1: a", "2: c"]
   expect mistake(text + "0 x d").starts_with("5:1: ")
+}
+
+type Blank = space | tab
+type LineCount = Int where 1 <= it <= most_on_a_line
+type Marks = Int where 0 <= it <= 2
+
+data Line {
+  marks: Marks,
+  indent: List<Blank>,
+  count: LineCount,
+  has_commas: Bool,
+  before_x: List<Blank>,
+  is_capital: Bool,
+  after_x: (Blank, List<Blank>),
+  end: LineBreak,
+}
+
+fn spaced(run: [Blank]) -> Text {
+  run.map(blank => if blank is :tab { "\t" } else { " " }).join("")
+}
+
+fn Line.source(self, sentence: Str) -> Text {
+  number = if @has_commas { number_text(@count) } else { "{@count}" }
+  x = spaced(@before_x) + (if @is_capital { "X" } else { "x" }) + spaced([@after_x.0] + @after_x.1)
+  "{"\u{feff}".repeat(@marks)}{spaced(@indent)}{number}{x}{sentence}{@end.source}"
+}
+
+test "a count is read however it's written, and in whichever of the joined lists" (
+  lines: [Line; 3],
+) {
+  var text = "", expected = List<Text>()
+  for at, line in lines {
+    text.add(line.source("{at}x4 gari"))
+    expected.push("{line.count}: {at}x4 gari")
+  }
+
+  expect listed(text) == expected
+}
+
+test "digits and commas before an x are a count or a mistake, and never part of the sentence" {
+  // Each of the seven places after the first digit has a comma, a zero or nothing.
+  var number = "1"
+  for _ in 0..7 { number.add(each("0", ",", "")) }
+
+  count = number.replace(",", "").to_int() else panic("it's all digits")
+  if number.has(',') and number != number_text(count) {
+    expect mistake("{number} x a") == "1:1: a count's commas must mark thousands, as in 1,000"
+  } else if count > 1_000_000 {
+    expect mistake("{number} x a") == "1:1: a count must be from 1 to 1000000"
+  } else {
+    expect listed("{number} x a") == ["{count}: a"]
+  }
 }
