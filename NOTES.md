@@ -76,10 +76,12 @@
   the one that was found with them, or there was none.
 - Reading the board, listing its routes and printing the plan aren't charged to the budget. They
   take time in proportion to the board or the plan.
-- In a list, `20 x` alone is a count without a sentence. Whatever follows a count is the sentence,
+- In a list, `20 x` or `20x` alone is a count without a sentence. Whatever follows a count is the sentence,
   even if it begins with `#` or looks like another count.
-- A count may have zeros in front. With a sign, a comma or other spacing around the `x`, it's part
-  of the sentence.
+- A count may have zeros in front, even before a comma. With a sign or a point, or with anything but
+  a space or a tab after the `x`, it's part of the sentence.
+- A byte-order mark that follows anything else on its line, even a space, is part of the sentence.
+  In a board or in presses, only one at the start of the file is dropped.
 - The most that a count can be, 1000000, is for one line. Repeats may add up to more.
 - A list with no sentences is a mistake at its line 1, column 1.
 - `--budget` isn't one of the limits that change how a survey words a refusal.

@@ -67,6 +67,11 @@ budget. A button writes only the text that its word action adds, which may be it
 list has a sentence on each line, which may begin with how often it's said, from 1 to 1000000. Blank
 lines and those that begin with `#` are skipped, and a repeated sentence's counts add up.
 
+A count is a digit, any more digits and commas, any spaces or tabs, `x` or `X`, and then a space or a
+tab. So `20x ndiyo` and `1,000 X ndiyo` have counts, and `4x4 gari` is a sentence. Commas must mark
+thousands, or the line is a mistake. Byte-order marks at the very start of a line are dropped, so
+saved lists can be joined.
+
     $ printf '10 x ninataka maji\n20 x ndiyo\n5 x ninataka x\n' > day.txt
     $ out/oneswitch survey boards/swahili.board day.txt
     10 x ninataka maji: 8 presses, 7.4s of waiting

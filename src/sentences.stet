@@ -3,6 +3,7 @@
 import ./times
 
 const blanks = ascii_set(" \t")
+const digits_and_commas = ascii_set("0123456789,")
 const most_on_a_line = 1_000_000
 
 // This has no upper limit, since a repeated sentence's counts add up.
@@ -12,7 +13,7 @@ pub data Sentence { text: Text, count: Count }
 
 // Returns each sentence once, in the order of their first lines.
 pub fn parse_sentences(text: Str) -> List<Sentence> {
-  source = times.normalized(text)
+  source = without_marks(times.normalized(text))
   var scanner = times.scanner_for(source), counts = Map<Text, Count>()
   while not scanner.is_at_end() {
     scanner.skip_while(blanks)
@@ -21,8 +22,12 @@ pub fn parse_sentences(text: Str) -> List<Sentence> {
     _ = scanner.eat("\n")
     if line.is_empty() or line.starts_with("#") { continue }
 
-    (digits, sentence) = split_count(line) else ("1", line)
-    count = parse_count(digits)
+    (number, sentence) = split_count(line) else ("1", line)
+    if not marks_thousands(number) {
+      fail scanner.error_at(start, "a count's commas must mark thousands, as in 1,000")
+    }
+
+    count = parse_count(number)
       else fail scanner.error_at(start, "a count must be from 1 to {most_on_a_line}")
 
     if sentence.is_empty() { fail scanner.error_at(start, "this count has no sentence") }
@@ -33,14 +38,37 @@ pub fn parse_sentences(text: Str) -> List<Sentence> {
   counts.map((sentence, count) => Sentence { text: sentence, count })
 }
 
-// Splits `20 x ndiyo` into its digits and its sentence. The line has been trimmed, so if it has no
-// sentence, it ends at the x.
-fn split_count(line: Str) -> (Str, Str)? {
-  (digits, some(rest)) = line.cut(' ') else return none
-  if not digits.bytes.all(byte => byte.is_digit()) { return none }
-  (mark, sentence) = rest.cut(' ')
-  if mark != "x" { return none }
-  (digits, (sentence else "").trim_chars(blanks))
+// Each saved list may begin with a byte-order mark, so in joined lists any line may.
+fn without_marks(text: Str) -> Text {
+  var cleaned = ""
+  for line in text.split('\n') {
+    var rest = line
+    while rest.strip_prefix("\u{feff}") is some(after) { rest = after }
+
+    cleaned.add(rest)
+    cleaned.push('\n')
+  }
+
+  cleaned
 }
 
-fn parse_count(digits: Str) -> Count? { Count.of(try digits.parse_digits_max(10, most_on_a_line)) }
+// Splits `1,000 x ndiyo` into its number and its sentence. The line has been trimmed, so if it has
+// no sentence, it ends at the x.
+fn split_count(line: Str) -> (Str, Str)? {
+  if line.get(0) is not some('0'..='9') { return none }
+  number = line[..line.skip(0, digits_and_commas)]
+  rest = line[line.skip(number.size, blanks)..]
+  sentence = try (rest.strip_prefix("x") else rest.strip_prefix("X"))
+  if sentence.get(0) is some(next) and not blanks.has(next) { return none }
+  (number, sentence.trim_chars(blanks))
+}
+
+// Whether the commas, if there are any, come after one to three digits and then after threes.
+fn marks_thousands(number: Str) -> Bool {
+  (first, some(rest)) = number.cut(',') else return true
+  first.size <= 3 and rest.split(',').all(group => group.size == 3)
+}
+
+fn parse_count(number: Str) -> Count? {
+  Count.of(try number.replace(",", "").parse_digits_max(10, most_on_a_line))
+}

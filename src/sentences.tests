@@ -30,15 +30,15 @@ test "what's only like a count is part of the sentence" {
     "2",
     "2 teas",
     "2 xylophones",
-    "2x a",
-    "2 X a",
-    "2  x a",
-    "2\tx a",
-    "2 x\ta",
+    "4x4 gari",
+    "2 xx a",
+    "2 x\u{a0}a",
+    "1,00 teas",
+    "1 000 x a",
+    ",100 x a",
     "x a",
     "-2 x a",
     "+2 x a",
-    "1,000 x a",
     "1.5 x a",
     "٢ x a",
     "\u{a0}2 x a",
@@ -48,13 +48,22 @@ test "what's only like a count is part of the sentence" {
   expect listed(line) == ["1: {line}"]
 }
 
+test "a count needs no space before its x, and may have zeros in front" {
+  expect listed(each("2x a", "2 X a", "2  x a", "2\tx a", "2 x\ta", "0,002 x a")) == ["2: a"]
+}
+
+test "a byte-order mark is dropped only at the very start of a line, and takes up no column" {
+  expect listed("a\n \u{feff}b\nc\u{feff}") == ["1: a", "1: \u{feff}b", "1: c\u{feff}"]
+  expect mistake("a\r\u{feff}\n\u{feff}\u{feff} 0 x b").starts_with("3:2: ")
+}
+
 test "a count that's out of range is a mistake, however long it is" {
-  count = each("0", "000", "1000001", "18446744073709551617")
+  count = each("0", "000", "1000001", "1,000,001", "18446744073709551617")
   expect mistake("a\n \t{count} x b") == "2:3: a count must be from 1 to 1000000"
 }
 
 test "a count needs a sentence, and so does a list" {
-  expect mistake(each("2 x", "2 x ", "2 x \t\na")) == "1:1: this count has no sentence"
+  expect mistake(each("2 x", "2X", "2 x ", "2 x \t\na")) == "1:1: this count has no sentence"
   expect mistake(each("", "\u{feff}", " \n\n", "# a\n")) == "1:1: this list has no sentences"
 }
 
