@@ -193,6 +193,23 @@ test "a plan can be given to run, and says its sentence with the same effort" wi
   })
 }
 
+// What the English board says after a verb and an ending, each given by its place in its group.
+fn verb_form(group: Int, verb: Int, ending: Int) -> Text {
+  var presses = "", now = 0
+  for position in [1, group, verb, 3, ending] {
+    now += 1000 + 1200 * position
+    presses.add("{now}ms ")
+  }
+
+  run_command("run english", input: presses).stdout.lines()[0]
+}
+
+test "the English board says goes and felt" with scenarios {
+  with_boards(() => {
+    expect [verb_form(1, 0, 0), verb_form(0, 3, 2)] == ["goes", "felt"]
+  })
+}
+
 test "no way and no budget left have their own exit codes" with scenarios {
   with_boards(() => {
     expect run_command("plan swahili 'ninataka x'")
