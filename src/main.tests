@@ -210,6 +210,26 @@ test "the English board says goes and felt" with scenarios {
   })
 }
 
+test "each of the English board's verbs takes all three endings" with scenarios {
+  with_boards(() => {
+    forms: List<List<Text>> = [
+      ["wants wanting wanted", "needs needing needed", "likes liking liked", "feels feeling felt"],
+      ["goes going went", "makes making made", "helps helping helped", "plays playing played"],
+    ]
+
+    // The verbs are counted on the board, so a new one needs its forms here.
+    parsed = parser.parse_board(english)
+    for group, name in ["Feel", "Do"] {
+      verbs = parsed.groups.first_where(found => found.label == name) else panic("a group of verbs")
+      said = List.filled_by(verbs.choices.size, verb => {
+        List.filled_by(3, ending => verb_form(group, verb, ending)).join(" ")
+      })
+
+      expect said == forms[group]
+    }
+  })
+}
+
 test "no way and no budget left have their own exit codes" with scenarios {
   with_boards(() => {
     expect run_command("plan swahili 'ninataka x'")
