@@ -9,9 +9,10 @@ page home {
   button "Things" open things
   group "Endings" {
     # The first ending that fits is used, and "" fits any word.
-    button "-s"   ending "ay" to "ays" or "y" to "ies" or "" to "s"
+    button "-s"   ending "go" to "goes" or "ay" to "ays" or "y" to "ies" or "" to "s"
     button "-ing" ending "e" to "ing" or "" to "ing"
-    button "-ed"  ending "make" to "made" or "go" to "went" or "e" to "ed" or "" to "ed"
+    button "-ed"  ending "make" to "made" or "go" to "went" or "feel" to "felt"
+                      or "e" to "ed" or "" to "ed"
     button "."    suffix
     button "?"    suffix
   }
