@@ -47,6 +47,7 @@ spec fn may_appear(code: Int, changes: [Change]) -> Bool {
   code == ' ' or any change in changes { writes(change, code) }
 }
 
+// A change cuts the words between characters, and then adds only a space and its own text.
 proof fn adds_only_what_it_writes(words: List<u8>, is_open: Bool, change: Change, code: Int) {
   require is_well_formed(words), code != ' ', not writes(change, code)
   require not utf8_chars(words).has(code)
@@ -56,8 +57,6 @@ proof fn adds_only_what_it_writes(words: List<u8>, is_open: Bool, change: Change
   claim not utf8_chars(words[..kept] + splice.added).has(code)
 
   utf8_chars_cut(words, kept)
-  utf8_chars_join(words[..kept], splice.added)
-  if change is :word(text) | :prefix(text) { utf8_chars_join(" ", text) }
 }
 
 // A sentence that's refused for a character can't be said by any of the changes, in any order.
