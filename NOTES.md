@@ -2,11 +2,12 @@
 
 ## Open questions
 - Should a plan that presses one remover be safe from another? A search that gives up falls back on
-  pressing no remover at all, as the ticket asks. So a second remover can still hide a way that needs
-  the first, and the plan is then marked, or the budget runs out. Trying each set of removers would
-  take more than the budget again.
+  pressing no remover at all, as the ticket asks. So a second remover can still hide a way that
+  needs the first, and the plan is then marked, or the budget runs out. Trying each set of removers
+  would take more than the budget again.
 - Should a refused sentence be `lost` if the earlier board's plan is marked? It's `unsure`, as for
-  any search that ran out of budget, though that plan shows that it could be said. The exit code is 1.
+  any search that ran out of budget, though that plan shows that it could be said. The exit code is
+  1.
 
 ## Rules that must always hold
 1. A press selects what was highlighted when I reacted: the time of the press, less my delay.
@@ -25,7 +26,7 @@
 9. A board never looks better in a comparison because it lost a sentence, or because a search gave
    up.
 10. A board without `linger` gives every answer that it gave before there was such a setting, except
-    where a ticket has since changed that answer.
+    for the rules on removers, unwritten characters, `stay` alone, lists and the English verbs.
 11. Waiting alone never changes my words.
 
 ## Other rules
@@ -63,7 +64,8 @@
   is at most 3600s.
 - A line, and so a comment, ends at LF, CR LF or CR.
 - A board's text can't have control characters, and its words have single spaces between them.
-- While the words stray from the sentence, each stray byte adds a step to the cost of trying a button.
+- While the words stray from the sentence, each stray byte adds a step to the cost of trying a
+  button.
 - The budget also runs out if long texts or many endings make the steps cost more, on average, than
   comparing about 500 bytes each.
 - Working out beforehand which words are hopeless may take as much work as the budget again. If it
@@ -76,8 +78,8 @@
   the one that was found with them, or there was none.
 - Reading the board, listing its routes and printing the plan aren't charged to the budget. They
   take time in proportion to the board or the plan.
-- In a list, `20 x` or `20x` alone is a count without a sentence. Whatever follows a count is the sentence,
-  even if it begins with `#` or looks like another count.
+- In a list, `20 x` or `20x` alone is a count without a sentence. Whatever follows a count is the
+  sentence, even if it begins with `#` or looks like another count.
 - A count may have zeros in front, even before a comma. With a sign or a point, or with anything but
   a space or a tab after the `x`, it's part of the sentence.
 - A byte-order mark that follows anything else on its line, even a space, is part of the sentence.

@@ -39,14 +39,15 @@ of presses:
 |-|-|
 | `--least presses` | Finds the fewest presses. The default is the least waiting. |
 | `--max-presses 12`, `--max-waiting 45s` | Limits the person's effort. |
-| `--budget 5000000` | Limits the search's steps, of which trying a button is one. Very long texts or hundreds of endings use it up sooner. On the hardest boards that were tried, this default took up to 5 seconds and 600 MB. |
+| `--budget 5000000` | Limits the search's steps, of which trying a button is one. Very long texts or hundreds of endings use it up sooner. On the hardest boards that were tried, a search with this default took up to 5 seconds and 600 MB. A board with a remover may need two searches. |
 
 The plan is the easiest of all that are aimed in that way, unless its last line says that the budget
 ran out. That mostly happens on boards with a *remover*, which is a button with an ending that's
 swapped for `""`. There, a search that gives up is followed by a second one, in which the removers
 keep their places but are never pressed, and the easier plan is shown. The second search has the
-whole budget again, so the limit on such a board is twice the budget's work. The plan is still
-marked, since a way that presses a remover may be easier.
+whole budget again, so the limit on such a board is twice the budget's work. The plan's last line
+still says that the budget ran out, since a way that presses a remover may be easier. For the same
+reason, one remover can still hide a way that needs another.
 
 A sentence with a character, other than a space, that no button writes is refused whatever the
 budget. A button writes only the text that its word action adds, which may be its label.
@@ -67,10 +68,10 @@ budget. A button writes only the text that its word action adds, which may be it
 list has a sentence on each line, which may begin with how often it's said, from 1 to 1000000. Blank
 lines and those that begin with `#` are skipped, and a repeated sentence's counts add up.
 
-A count is a digit, any more digits and commas, any spaces or tabs, `x` or `X`, and then a space or a
-tab. So `20x ndiyo` and `1,000 X ndiyo` have counts, and `4x4 gari` is a sentence. Commas must mark
-thousands, or the line is a mistake. Byte-order marks at the very start of a line are dropped, so
-saved lists can be joined.
+A count is a digit, any more digits and commas, any spaces or tabs, `x` or `X`, and then a space,
+a tab or the line's end. So `20x ndiyo` and `1,000 X ndiyo` have counts, and `4x4 gari` is a
+sentence. Commas must mark thousands, or the line is a mistake. Byte-order marks at the very start
+of a line are dropped, so saved lists can be joined.
 
     $ printf '10 x ninataka maji\n20 x ndiyo\n5 x ninataka x\n' > day.txt
     $ out/oneswitch survey boards/swahili.board day.txt
@@ -194,11 +195,11 @@ have been read, and end before the answer is printed. They don't rule out a cras
   selecting it. It tracks the words correctly, and never judges them hopeless while they could still
   become the sentence. If it stops for its budget, the result is "the budget ran out" or a plan
   whose last line says so. Such a plan is no harder than the second search's, and the budget isn't
-  said to have run out if that found a way. That the second search leaves out just the removers is
-  only tested.
-- **Unwritten characters.** If a list of word actions makes a sentence be refused for a character,
-  they can't say it in any order. That the search is given all of the board's word actions, and that
-  the first such character is always found, are only tested.
+  said to have run out if that found a way. That the second search leaves out just the removers,
+  and how the two plans are ranked, are only tested.
+- **Unwritten characters.** When a sentence is refused for a character, the word actions that were
+  checked can't say it, in any order. That those are all of the board's word actions, and that the
+  first such character is always found, are only tested.
 - **Surveys.** Each sentence gets the plan that `plan` finds for it alone, on each board, and a
   search that gave up never becomes a refusal. The total is those plans' efforts, weighed by the
   counts.

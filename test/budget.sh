@@ -4,7 +4,7 @@
 set -eu
 
 budget=1000000
-cpu_seconds=5  # about six times what the slowest case takes
+cpu_seconds=5  # about four times what the slowest case takes
 
 repeat() { awk -v n="$1" -v text="$2" 'BEGIN { while (n-- > 0) printf "%s", text }'; }
 
