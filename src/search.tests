@@ -1,4 +1,3 @@
-import arrays
 import ./parser { parse_board }
 import ./session { Session, replay }
 import ./sketches { Item, Letter, Sketch, most_choices }
@@ -425,12 +424,10 @@ test "on any budget, a remover never makes a plan harder or takes it away, but f
 ) {
   var sketch = copy drawn
   sketch.home[place].action = (:endings([([removed], [])]), :close)  // It may have others too.
-  plain_sketch = Sketch {
-    ..sketch,
-    home: arrays.map(sketch.home, never_removing),
-    second: sketch.second.map(never_removing),
-    third: sketch.third.map(never_removing),
-  }
+  var plain_sketch = copy sketch
+  for edit item in plain_sketch.home { item = never_removing(item) }
+  for edit item in plain_sketch.second { item = never_removing(item) }
+  for edit item in plain_sketch.third { item = never_removing(item) }
 
   (parsed, plain) = (parse_board(sketch.source()), parse_board(plain_sketch.source()))
   for sentence in survey_of(plain_sketch, plain).sentences(sketch) {
