@@ -18,11 +18,14 @@ import ./usage
 
 // Runs one-switch communication boards, and counts the effort behind each sentence.
 type Command =
-  | run(board: cli.File, presses: cli.FileOrDash?, Run)          // print what timed presses say
-  | plan(board: cli.File, sentence: Text, Plan)                  // find presses that say a sentence
-  | survey(board: cli.File, list: cli.FileOrDash, Plan, Survey)  // add up a list's effort
+  // print what timed presses say
+  | run(board: cli.File, presses: cli.FileOrDash?, RunOptions)
+  // find presses that say a sentence
+  | plan(board: cli.File, sentence: Text, SearchOptions)
+  // add up a list's effort
+  | survey(board: cli.File, list: cli.FileOrDash, SearchOptions, SurveyOptions)
 
-data Run {
+data RunOptions {
   trace: Bool,  // list what each press did
 }
 
@@ -31,14 +34,14 @@ type MaxPresses = Int where it >= 0
 type MaxWaiting = Duration
   where it >= 0s and it.micros() % 1000 == 0, "has to be whole milliseconds, from 0s up"
 
-data Plan {
+data SearchOptions {
   least: search.Measure = :waiting,  // what to keep smallest
   max_presses: MaxPresses?,          // allow at most N presses
   max_waiting: MaxWaiting?,          // allow at most this long, as in 45s
   budget: Budget = 5_000_000,        // give up after N steps of search
 }
 
-fn Plan.request(self, sentence: Str) -> Request {
+fn SearchOptions.request(self, sentence: Str) -> Request {
   Request {
     sentence,
     budget: @budget,
@@ -48,17 +51,17 @@ fn Plan.request(self, sentence: Str) -> Request {
   }
 }
 
-fn Plan.has_limits(self) -> Bool { @max_presses is not none or @max_waiting is not none }
+fn SearchOptions.has_limits(self) -> Bool { @max_presses is not none or @max_waiting is not none }
 
-data Survey {
+data SurveyOptions {
   against: cli.File?,  // compare with this earlier board
   buttons: Bool,       // show how much of the effort goes on each button
 }
 
 Command is cli.Cli
-Plan is cli.Cli { least as "--least" }
-Run is cli.Cli
-Survey is cli.Cli { against as "--against OLD" }
+SearchOptions is cli.Cli { least as "--least" }
+RunOptions is cli.Cli
+SurveyOptions is cli.Cli { against as "--against OLD" }
 
 table Exit    | code: u8 {
   success     | 0
@@ -92,11 +95,11 @@ fn read_list<T: Owned>(
   parse(text) catch e { fail mistake_in(name, e) }
 }
 
-fn run(board_file: cli.File, presses_file: cli.File?, options: Run) -> Text {
+fn run(board_file: cli.File, presses_file: cli.File?, options: RunOptions) -> Text {
   board = read_board(board_file)
   presses = read_list(presses_file, times.parse_presses)
   listing = if options.trace { report.listing(board, presses) } else { "" }
-  listing + report.outcome(session.replay(board, presses))
+  listing + report.summary(session.replay(board, presses))
 }
 
 fn explain(failure: NotFound, request: Request) -> Stop {
@@ -126,7 +129,7 @@ fn explain(failure: NotFound, request: Request) -> Stop {
   }
 }
 
-fn plan(board_file: cli.File, sentence: Str, options: Plan) -> Text {
+fn plan(board_file: cli.File, sentence: Str, options: SearchOptions) -> Text {
   // The plan is for the sentence and the limits that were given, and it's returned unchanged.
   claim before propose(_, asked) {
     asked.sentence == sentence
@@ -146,7 +149,12 @@ fn plan(board_file: cli.File, sentence: Str, options: Plan) -> Text {
   proposal.printed
 }
 
-fn plan_each(board: Board, old_board: Board?, list: [Sentence], options: Plan) -> List<Row> {
+fn plan_each(
+  board: Board,
+  old_board: Board?,
+  list: [Sentence],
+  options: SearchOptions,
+) -> List<Row> {
   // Each sentence is planned by itself, with all of the limits and the budget, on each board.
   claim result.size == list.size
   claim every at, row in result {
@@ -175,8 +183,8 @@ fn survey_exit(rows: [Row]) -> Exit {
 fn survey_list(
   board_file: cli.File,
   list_file: cli.File?,
-  options: Plan,
-  extras: Survey,
+  options: SearchOptions,
+  extras: SurveyOptions,
 ) -> (Text, Exit) {
   board = read_board(board_file)
   old_board = extras.against.map(file => read_board(file))

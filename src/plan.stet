@@ -48,8 +48,8 @@ pub fn propose(board: Board, request: Request) -> Proposal {
 
   found = search.find_way(board, request)
   var printed = report.listing(board, found.presses)
-  outcome = report.outcome(session.replay(board, found.presses))
-  for line in outcome.lines() { printed.add("# {line}\n") }
+  summary = report.summary(session.replay(board, found.presses))
+  for line in summary.lines() { printed.add("# {line}\n") }
   if not found.is_easiest { printed.add(budget_warning) }
 
   if not fulfills(board, request, printed) { panic("the search's presses didn't pass replay") }

@@ -20,7 +20,7 @@ pub fn effort_text(presses: i128, waiting: i128) -> Text {
 }
 
 // The speech on one line, and its effort on the next.
-pub fn outcome(session: Session) -> Text {
+pub fn summary(session: Session) -> Text {
   too_soon = if session.too_soon > 0 { " ({session.too_soon} too soon)" } else { "" }
   effort = effort_text(session.effort.presses, session.effort.waiting)
   "{session.message.speech()}\n{effort}{too_soon}\n"
