@@ -1,6 +1,6 @@
+import ./plan { Plan }
 import ./scanning { Millis }
 import ./sentences { Sentence }
-import ./survey { Plan }
 
 fn sure(presses: [Millis]) -> Outcome { :planned(Plan { presses, is_easiest: true }) }
 fn hurried(presses: [Millis]) -> Outcome { :planned(Plan { presses, is_easiest: false }) }

@@ -4,11 +4,12 @@ import io
 import scan
 import system
 import ./board { Board }
+import ./checked_plan { propose }
 import ./meter { Budget }
 import ./parser
-import ./plan { propose }
+import ./plan { NotFound }
 import ./report
-import ./search { NotFound, Request }
+import ./search { Request }
 import ./sentences { Sentence }
 import ./session
 import ./survey { Row }
@@ -145,8 +146,8 @@ fn plan(board_file: cli.File, sentence: Str, options: SearchOptions) -> Text {
 
   board = read_board(board_file)
   request = options.request(sentence)
-  proposal = propose(board, request) catch failure { fail explain(failure, request) }
-  proposal.printed
+  checked = propose(board, request) catch failure { fail explain(failure, request) }
+  checked.printed
 }
 
 fn plan_each(

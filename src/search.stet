@@ -13,6 +13,7 @@
 import ./board { Board, Choice, PageId, View }
 import ./characters { first_unwritten }
 import ./meter { Budget, Meter, Spent }
+import ./plan { NotFound, Plan, Reason }
 import ./routes { Route }
 import ./scanning { Millis }
 import ./session { Effort }
@@ -51,19 +52,6 @@ fn Request.limit_used(self, effort: Effort) -> Int {
     :presses => if @max_waiting is none { 0 } else { effort.waiting }
   }
 }
-
-// `is_easiest` is false if the budget ran out before every easier way had been ruled out.
-pub data Found { presses: List<Millis>, is_easiest: Bool }
-
-// Why the search ended without a way. Only `out_of_budget` leaves open whether there is one.
-pub type Reason =
-  | unwritten(Char)  // No button writes this character of the sentence.
-  | impossible
-  | over_limits
-  | out_of_budget
-
-// `reached` is how many bytes of the sentence the search managed to say.
-pub data NotFound { reason: Reason, reached: Size }
 
 data State { draft: Draft, view: View }
 
@@ -121,11 +109,7 @@ fn without_removers(take board: Board) -> Board {
   board
 }
 
-fn Found.rank(self, least: Measure) -> (Int, Int) {
-  least.rank(Effort { presses: @presses.size, waiting: @presses.last() else 0 })
-}
-
-pub fn find_way(board: Board, request: Request) -> Found {
+pub fn find_way(board: Board, request: Request) -> Plan {
   // A search that gave up says so, whether or not it had found a way by then.
   claim if succeeds { result.is_easiest == (Search.run_pass never failed) }
   claim (fails NotFound { reason: :out_of_budget, .. }) == (fails and Search.run_pass failed _)
@@ -134,7 +118,7 @@ pub fn find_way(board: Board, request: Request) -> Found {
   claim if search_board(without_removers(board), request) returns plain {
     not (fails NotFound { reason: :out_of_budget, .. })
       and if succeeds and not result.is_easiest {
-        result.rank(request.least) <= plain.rank(request.least)
+        request.least.rank(result.effort()) <= request.least.rank(plain.effort())
       }
   }
 
@@ -145,19 +129,23 @@ pub fn find_way(board: Board, request: Request) -> Found {
 
   if found.is_easiest { return found }
   plain = fallback(board, request) else return found
-  if plain.rank(request.least) < found.rank(request.least) { plain } else { found }
+  if request.least.rank(plain.effort()) < request.least.rank(found.effort()) {
+    plain
+  } else {
+    found
+  }
 }
 
 // Returns the way that's found without pressing a remover, if the board has any. It's never called
 // the easiest, and its absence is no refusal, since a remover might have helped.
-fn fallback(board: Board, request: Request) -> Found? {
+fn fallback(board: Board, request: Request) -> Plan? {
   plain = without_removers(board)
   if plain == board { return none }
   found = search_board(plain, request) catch _ { return none }
-  Found { ..found, is_easiest: false }
+  Plan { ..found, is_easiest: false }
 }
 
-fn search_board(board: Board, request: Request) -> Found {
+fn search_board(board: Board, request: Request) -> Plan {
   all_routes = board.pages.map(page => routes.routes_on(board, page))
   changes = all_routes.flat_map(on_page => on_page.filter_map(route => change_of(route.choice)))
   if first_unwritten(request.sentence, changes) is some(character) {
@@ -175,7 +163,7 @@ fn search_board(board: Board, request: Request) -> Found {
   var best: List<Millis>? = none
   loop {
     best = search.run_pass(board.start) catch failure {
-      return Found { presses: best else fail failure, is_easiest: false }
+      return Plan { presses: best else fail failure, is_easiest: false }
     }
 
     if search.pass.has_met_latest_time and search.request.max_waiting is none {
@@ -190,7 +178,7 @@ fn search_board(board: Board, request: Request) -> Found {
   }
 
   reason: Reason = if search.pass.has_met_limit { :over_limits } else { :impossible }
-  Found { presses: best else fail NotFound { reason, reached: search.reached }, is_easiest: true }
+  Plan { presses: best else fail NotFound { reason, reached: search.reached }, is_easiest: true }
 }
 
 // Returns the presses of the easiest way that this pass allows. Fails if the budget runs out.

@@ -78,15 +78,15 @@ test "the budget ends a search that could stray for ever" {
 test "if the budget runs out, a way that strays less is given, but not called the easiest" {
   detour = board_of(`page p { button "cups" button "-" ending "s" to "" button "x" button "cup" }`)
   request = Request { sentence: "cup", budget: 5 }
-  expect find_way(detour, request) == Found { presses: [7000], is_easiest: false }
+  expect find_way(detour, request) == Plan { presses: [7000], is_easiest: false }
   expect find_way(detour, Request { ..request, budget: 100 })
-    == Found { presses: [1000, 4000], is_easiest: true }
+    == Plan { presses: [1000, 4000], is_easiest: true }
 }
 
 test "a way without removers is given when the budget runs out, but not called the easiest" {
   detour = board_of(`page p { button "cups" button "-" ending "s" to "" button "x" button "cup" }`)
   expect find_way(detour, Request { sentence: "x x", budget: 6 })
-    == Found { presses: [5000, 10_000], is_easiest: false }
+    == Plan { presses: [5000, 10_000], is_easiest: false }
   expect find_way(detour, Request { sentence: "x x", budget: 5 }) fails NotFound {
     reason: :out_of_budget,
     ..,
@@ -97,7 +97,7 @@ test "a way that presses a remover is kept if it's the easier one, or the only o
   first = `button "s" suffix button "-" ending "s" to "" or "x" to "y" button "x" button "z"`
   pages = board_of("page p \{ {first} {each("", `button "y"`)} }")
   expect find_way(pages, Request { sentence: "y", budget: 40 })
-    == Found { presses: [5000, 8000], is_easiest: false }
+    == Plan { presses: [5000, 8000], is_easiest: false }
 }
 
 test "each stray byte adds a step to the cost of trying a button" {

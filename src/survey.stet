@@ -1,18 +1,11 @@
 // Plans each sentence of a list, and weighs the efforts by how often the sentences are said.
 import ./board { Board }
-import ./plan { propose }
-import ./scanning { Millis }
-import ./search { NotFound, Request }
+import ./checked_plan { propose }
+import ./plan { NotFound, Plan }
+import ./search { Request }
 import ./sentences { Count, Sentence }
 import ./session { Effort }
 import ./times
-
-// `is_easiest` is false if the budget ran out before every easier way had been ruled out.
-pub data Plan { presses: List<Millis>, is_easiest: Bool }
-
-pub fn Plan.effort(self) -> Effort {
-  Effort { presses: @presses.size, waiting: @presses.last() else 0 }
-}
 
 // Only `gave_up` leaves open whether the board can say the sentence.
 pub type Outcome = planned(Plan) | refused | gave_up
@@ -35,17 +28,17 @@ pub fn outcome_of(board: Board, request: Request) -> Outcome {
   claim every propose(_, _) returned proposed {
     result is :planned(planned)
       and planned.presses == times.parse_presses(proposed.printed)
-      and planned.is_easiest == proposed.is_easiest
+      and planned.is_easiest == proposed.plan.is_easiest
   }
 
-  proposal = propose(board, request) catch failure {
+  checked = propose(board, request) catch failure {
     return match failure.reason {
       :unwritten(_) | :impossible | :over_limits => :refused
       :out_of_budget => :gave_up
     }
   }
 
-  :planned(Plan { presses: proposal.presses(), is_easiest: proposal.is_easiest })
+  :planned(checked.plan)
 }
 
 // `before` is the outcome on an earlier board, if one was given.

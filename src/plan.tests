@@ -1,28 +1,0 @@
-import ./parser { parse_board }
-
-fn two_words() -> Board {
-  parse_board(`scan 1s page home { button "maji" button "chai" }`)
-}
-
-test "the check accepts only presses that say exactly the sentence" {
-  request = Request { sentence: "maji chai", budget: 100 }
-  expect fulfills(two_words(), request, "0.5s 2s")
-  expect not fulfills(two_words(), request, each("", "0.5s", "0.5s 1s", "0.5s 2s 2.5s", "0.5s 2"))
-}
-
-test "the check refuses presses that go over a limit" {
-  request = Request { sentence: "maji chai", budget: 100, max_presses: 2, max_waiting: 2000 }
-  expect fulfills(two_words(), request, "0.5s 2s")
-  expect not fulfills(two_words(), request, "0.5s 2.001s")
-  expect not fulfills(two_words(), Request { ..request, max_presses: 1 }, "0.5s 2s")
-}
-
-test "a proposal has the presses that it prints, and says whether the budget ran out" {
-  detour = parse_board(
-    `scan 2s page p { button "cups" button "-" ending "s" to "" button "x" button "cup" }`
-  )
-  hurried = propose(detour, Request { sentence: "cup", budget: 5 })
-  expect hurried.presses() == [7000] and not hurried.is_easiest
-  thorough = propose(detour, Request { sentence: "cup", budget: 100 })
-  expect thorough.presses() == [1000, 4000] and thorough.is_easiest
-}
