@@ -1,9 +1,10 @@
 // Proposes presses for a sentence. Nothing that the search finds is shown until it's been replayed.
 import ./board { Board }
 import ./plan { NotFound, Plan }
+import ./planner { find_plan }
 import ./report
+import ./request { Request }
 import ./scanning { Millis }
-import ./search { Request }
 import ./session
 import ./times
 
@@ -35,18 +36,18 @@ pub fn propose(board: Board, request: Request) -> CheckedPlan {
   }
 
   // A search that gave up still says so here, by its failure or by the plan's last line.
-  claim search.find_way.calls.size == 1
+  claim find_plan.calls.size == 1
   claim (fails NotFound { reason: :out_of_budget, .. })
-    == (search.find_way failed NotFound { reason: :out_of_budget, .. })
-  claim every search.find_way(_, _) returned way {
-    if succeeds and not way.is_easiest { result.printed.ends_with(budget_warning) }
+    == (find_plan failed NotFound { reason: :out_of_budget, .. })
+  claim every find_plan(_, _) returned searched {
+    if succeeds and not searched.is_easiest { result.printed.ends_with(budget_warning) }
   }
 
-  claim every search.find_way(_, _) returned way {
-    if succeeds { result.plan.is_easiest == way.is_easiest }
+  claim every find_plan(_, _) returned searched {
+    if succeeds { result.plan.is_easiest == searched.is_easiest }
   }
 
-  found = search.find_way(board, request)
+  found = find_plan(board, request)
   var printed = report.listing(board, found.presses)
   summary = report.summary(session.replay(board, found.presses))
   for line in summary.lines() { printed.add("# {line}\n") }

@@ -1,5 +1,5 @@
 // Compares a survey's outcomes with those on an earlier board.
-import ./search { Measure }
+import ./request { Measure }
 import ./survey { Outcome, Row, Tally, weighed_presses, weighed_waiting }
 
 // The report prints these names.

@@ -9,7 +9,7 @@ import ./meter { Budget }
 import ./parser
 import ./plan { NotFound }
 import ./report
-import ./search { Request }
+import ./request { Measure, Request }
 import ./sentences { Sentence }
 import ./session
 import ./survey { Row }
@@ -36,10 +36,10 @@ type MaxWaiting = Duration
   where it >= 0s and it.micros() % 1000 == 0, "has to be whole milliseconds, from 0s up"
 
 data SearchOptions {
-  least: search.Measure = :waiting,  // what to keep smallest
-  max_presses: MaxPresses?,          // allow at most N presses
-  max_waiting: MaxWaiting?,          // allow at most this long, as in 45s
-  budget: Budget = 5_000_000,        // give up after N steps of search
+  least: Measure = :waiting,   // what to keep smallest
+  max_presses: MaxPresses?,    // allow at most N presses
+  max_waiting: MaxWaiting?,    // allow at most this long, as in 45s
+  budget: Budget = 5_000_000,  // give up after N steps of search
 }
 
 fn SearchOptions.request(self, sentence: Str) -> Request {

@@ -293,7 +293,7 @@ type Walk = List<Position> where it.size <= 8
 test "whatever run says can be planned within that effort, and run says it again" (
   sketch: Sketch,
   walk: Walk,
-  least: search.Measure,
+  least: Measure,
 ) with scenarios {
   with_boards(() => {
     write_file("b", sketch.source())
@@ -699,7 +699,7 @@ test "a survey is what a helper would get by adding up each sentence's own plan"
   old_second_page: Items,
   moved: Position,
   lines: [ListLine; 5],
-  least: search.Measure,
+  least: Measure,
   budget: SearchBudget,
   max_presses: Position?,
 ) with scenarios {

@@ -7,49 +7,23 @@
 // If endings can shorten a word, there may be endless ways to stray from the sentence and come
 // back. So the search is made in passes, each of which lets the words stray further, and a way from
 // an early pass is there to fall back on when the budget runs out.
-//
-// A remover makes so many words hopeful that the budget may run out before a plain way is reached.
-// So a search that gave up is followed by one that never presses a remover, on a fresh budget.
 import ./board { Board, Choice, PageId, View }
 import ./characters { first_unwritten }
-import ./meter { Budget, Meter, Spent }
+import ./meter { Meter, Spent }
 import ./plan { NotFound, Plan, Reason }
+import ./request { Request }
 import ./routes { Route }
 import ./scanning { Millis }
 import ./session { Effort }
 import ./target { Draft, Target }
 import ./words { Change }
 
-pub type Measure = waiting | presses
-
-pub data Request {
-  sentence: Text,
-  budget: Budget,             // how many steps the search may take, where trying a button is a step
-  least: Measure = :waiting,  // The other measure breaks ties.
-  max_presses: Int? = none,
-  max_waiting: Millis? = none,
-}
-
-pub fn Request.allows(self, effort: Effort) -> Bool {
-  if @max_presses is some(limit) and effort.presses > limit { return false }
-  if @max_waiting is some(limit) and effort.waiting > limit { return false }
-  true
-}
-
-// The easier of two efforts has the lower rank.
-pub fn Measure.rank(self, effort: Effort) -> (Int, Int) {
-  match self {
-    :waiting => (effort.waiting, effort.presses)
-    :presses => (effort.presses, effort.waiting)
-  }
-}
-
 // How much of its limit the effort uses, in the measure that isn't being made least. A harder way
 // to a state is still worth following if it uses less, since only it may finish within the limit.
-fn Request.limit_used(self, effort: Effort) -> Int {
-  match @least {
-    :waiting => if @max_presses is none { 0 } else { effort.presses }
-    :presses => if @max_waiting is none { 0 } else { effort.waiting }
+fn limit_used(request: Request, effort: Effort) -> Int {
+  match request.least {
+    :waiting => if request.max_presses is none { 0 } else { effort.presses }
+    :presses => if request.max_waiting is none { 0 } else { effort.waiting }
   }
 }
 
@@ -94,58 +68,7 @@ fn change_of(choice: Choice) -> Change? {
   if choice is :button(button) and button.action is :act(change, _) { change } else { none }
 }
 
-// The search never tries undo, so as an undo button a remover keeps its place but isn't pressed.
-fn set_removers_aside(edit choices: [Choice]) {
-  for edit choice in choices {
-    if edit choice is :button(button) and button.action is :act(change, _) and change.is_remover() {
-      button.action = :undo
-    }
-  }
-}
-
-fn without_removers(take board: Board) -> Board {
-  for edit page in board.pages { set_removers_aside(edit page.choices) }
-  for edit group in board.groups { set_removers_aside(edit group.choices) }
-  board
-}
-
-pub fn find_way(board: Board, request: Request) -> Plan {
-  // A search that gave up says so, whether or not it had found a way by then.
-  claim if succeeds { result.is_easiest == (Search.run_pass never failed) }
-  claim (fails NotFound { reason: :out_of_budget, .. }) == (fails and Search.run_pass failed _)
-
-  // Giving up never leaves the person worse off than never pressing the removers.
-  claim if search_board(without_removers(board), request) returns plain {
-    not (fails NotFound { reason: :out_of_budget, .. })
-      and if succeeds and not result.is_easiest {
-        request.least.rank(result.effort()) <= request.least.rank(plain.effort())
-      }
-  }
-
-  found = search_board(board, request) catch failure {
-    if failure.reason is not :out_of_budget { fail failure }
-    return fallback(board, request) else fail failure
-  }
-
-  if found.is_easiest { return found }
-  plain = fallback(board, request) else return found
-  if request.least.rank(plain.effort()) < request.least.rank(found.effort()) {
-    plain
-  } else {
-    found
-  }
-}
-
-// Returns the way that's found without pressing a remover, if the board has any. It's never called
-// the easiest, and its absence is no refusal, since a remover might have helped.
-fn fallback(board: Board, request: Request) -> Plan? {
-  plain = without_removers(board)
-  if plain == board { return none }
-  found = search_board(plain, request) catch _ { return none }
-  Plan { ..found, is_easiest: false }
-}
-
-fn search_board(board: Board, request: Request) -> Plan {
+pub fn search_board(board: Board, request: Request) -> Plan {
   all_routes = board.pages.map(page => routes.routes_on(board, page))
   changes = all_routes.flat_map(on_page => on_page.filter_map(route => change_of(route.choice)))
   if first_unwritten(request.sentence, changes) is some(character) {
@@ -204,7 +127,7 @@ fn Search.run_pass(edit self, start: PageId) -> List<Millis>? {
 
 // Visits are made in order of rank, so any earlier one was at least as easy.
 fn Search.has_done_better(self, state: State, effort: Effort) -> Bool {
-  @pass.visited.get(state) is some(used) and used <= @request.limit_used(effort)
+  @pass.visited.get(state) is some(used) and used <= limit_used(@request, effort)
 }
 
 fn Search.offer(edit self, take state: State, effort: Effort, last: (Size, Leg)?) {
@@ -231,7 +154,7 @@ fn Search.offer_leg(edit self, take state: State, leg: Leg, effort: Effort) {
 }
 
 fn Search.visit(edit self, way: Way) {
-  @pass.visited[way.state] = @request.limit_used(way.effort)
+  @pass.visited[way.state] = limit_used(@request, way.effort)
   @pass.visits.push(Visit { view: way.state.view, effort: way.effort, last: way.last })
   @reached = max(@reached, way.state.draft.matched)
 }

@@ -1,4 +1,7 @@
+import ./meter { Budget }
 import ./parser { parse_board }
+import ./planner { find_plan }
+import ./request { Measure }
 import ./session { Session, replay }
 import ./sketches { Item, Letter, Sketch, most_choices }
 
@@ -6,7 +9,7 @@ import ./sketches { Item, Letter, Sketch, most_choices }
 fn board_of(pages: Str) -> Board { parse_board("scan 2s {pages}") }
 
 fn find_presses(board: Board, request: Request) -> List<Millis> {
-  found = find_way(board, request)
+  found = find_plan(board, request)
   expect found.is_easiest
   found.presses
 }
@@ -78,16 +81,16 @@ test "the budget ends a search that could stray for ever" {
 test "if the budget runs out, a way that strays less is given, but not called the easiest" {
   detour = board_of(`page p { button "cups" button "-" ending "s" to "" button "x" button "cup" }`)
   request = Request { sentence: "cup", budget: 5 }
-  expect find_way(detour, request) == Plan { presses: [7000], is_easiest: false }
-  expect find_way(detour, Request { ..request, budget: 100 })
+  expect find_plan(detour, request) == Plan { presses: [7000], is_easiest: false }
+  expect find_plan(detour, Request { ..request, budget: 100 })
     == Plan { presses: [1000, 4000], is_easiest: true }
 }
 
 test "a way without removers is given when the budget runs out, but not called the easiest" {
   detour = board_of(`page p { button "cups" button "-" ending "s" to "" button "x" button "cup" }`)
-  expect find_way(detour, Request { sentence: "x x", budget: 6 })
+  expect find_plan(detour, Request { sentence: "x x", budget: 6 })
     == Plan { presses: [5000, 10_000], is_easiest: false }
-  expect find_way(detour, Request { sentence: "x x", budget: 5 }) fails NotFound {
+  expect find_plan(detour, Request { sentence: "x x", budget: 5 }) fails NotFound {
     reason: :out_of_budget,
     ..,
   }
@@ -96,7 +99,7 @@ test "a way without removers is given when the budget runs out, but not called t
 test "a way that presses a remover is kept if it's the easier one, or the only one" {
   first = `button "s" suffix button "-" ending "s" to "" or "x" to "y" button "x" button "z"`
   pages = board_of("page p \{ {first} {each("", `button "y"`)} }")
-  expect find_way(pages, Request { sentence: "y", budget: 40 })
+  expect find_plan(pages, Request { sentence: "y", budget: 40 })
     == Plan { presses: [5000, 8000], is_easiest: false }
 }
 
@@ -104,8 +107,8 @@ test "each stray byte adds a step to the cost of trying a button" {
   // Three passes try the four buttons at the start, and the last tries them after "cupũ" too.
   detour = board_of(`page p { button "cupũ" button "-" ending "ũ" to "" button "x" button "cup" }`)
   steps = 3 * 4 + 4 * (1 + "ũ".size)
-  expect find_way(detour, Request { sentence: "cup", budget: steps }).is_easiest
-  expect not find_way(detour, Request { sentence: "cup", budget: steps - 1 }).is_easiest
+  expect find_plan(detour, Request { sentence: "cup", budget: steps }).is_easiest
+  expect not find_plan(detour, Request { sentence: "cup", budget: steps - 1 }).is_easiest
 }
 
 test "the largest budget is as good as no limit" {
@@ -117,8 +120,8 @@ test "with too many endings to lay tracks for, a way through one of them is stil
   for number in 0..500 { pages.add(" or \"verb{number}\" to \"past{number}\"") }
 
   many = board_of(pages + " }")
-  expect find_way(many, Request { sentence: "pikiwa", budget: 1000 }).presses == [1000, 4000]
-  expect find_way(many, Request { sentence: "kipi", budget: 1000 }) fails NotFound {
+  expect find_plan(many, Request { sentence: "pikiwa", budget: 1000 }).presses == [1000, 4000]
+  expect find_plan(many, Request { sentence: "kipi", budget: 1000 }) fails NotFound {
     reason: :out_of_budget,
     ..,
   }
@@ -373,9 +376,9 @@ test "with nested groups and any script, the search finds exactly the best way, 
       found = replay(parsed, find_presses(parsed, request))
       expect found.message.speech() == sentence and found.effort == effort
     } else if sentence.char_list().any(c => c != ' ' and not sketch.written().contains("{c}")) {
-      expect find_way(parsed, request) fails NotFound { reason: :unwritten(_), .. }
+      expect find_plan(parsed, request) fails NotFound { reason: :unwritten(_), .. }
     } else {
-      expect find_way(parsed, request) fails NotFound { reason: :impossible | :over_limits, .. }
+      expect find_plan(parsed, request) fails NotFound { reason: :impossible | :over_limits, .. }
     }
   }
 }
@@ -391,7 +394,7 @@ test "a search that's cut short never calls a sentence unsayable, or a harder wa
   for sentence in survey.sentences(sketch) {
     request = Request { sentence, budget, least, max_waiting }
     known = survey.easiest(request)
-    found = find_way(parsed, request) catch failure {
+    found = find_plan(parsed, request) catch failure {
       expect failure.reason is :out_of_budget or known is none
       continue
     }
@@ -432,8 +435,8 @@ test "on any budget, a remover never makes a plan harder or takes it away, but f
   (parsed, plain) = (parse_board(sketch.source()), parse_board(plain_sketch.source()))
   for sentence in survey_of(plain_sketch, plain).sentences(sketch) {
     request = Request { sentence, budget, least, max_presses, max_waiting }
-    rival = find_way(plain, request) catch _ { continue }
-    found = replay(parsed, find_way(parsed, request).presses)
+    rival = find_plan(plain, request) catch _ { continue }
+    found = replay(parsed, find_plan(parsed, request).presses)
     expect found.message.speech() == sentence
     expect in_order_of(least, found.effort)
       <= in_order_of(least, replay(plain, rival.presses).effort)

@@ -2,7 +2,7 @@
 import ./board { Board }
 import ./checked_plan { propose }
 import ./plan { NotFound, Plan }
-import ./search { Request }
+import ./request { Request }
 import ./sentences { Count, Sentence }
 import ./session { Effort }
 import ./times

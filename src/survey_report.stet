@@ -1,7 +1,7 @@
 // The text that the survey command prints.
 import ./comparison
 import ./report { effort_text, number_text, with_noun }
-import ./search { Measure }
+import ./request { Measure }
 import ./survey { Outcome, Row }
 import ./usage { Usage }
 
