@@ -1,5 +1,5 @@
 // A model of survey, which adds up by hand what the plan command prints for each sentence alone.
-// It's written from the ticket, and shares no code with the program.
+// It follows the rules in README.md and NOTES.md, and shares no code with the program.
 import server/scenarios { CommandResult }
 import ./sketches { PageName, Sketch }
 

@@ -85,8 +85,8 @@ fn read_board(file: cli.File) -> Board {
   parser.parse_board(text) catch e { fail mistake_in(file.text(), e) }
 }
 
-// Reads standard input if there's no file.
-fn read_list<T: Owned>(
+// Reads presses or sentences, from standard input if there's no file.
+fn read_input<T: Owned>(
   file: cli.File?,
   parse: fn(Str) -> List<T> fails scan.ParseError,
 ) -> List<T> {
@@ -98,7 +98,7 @@ fn read_list<T: Owned>(
 
 fn run(board_file: cli.File, presses_file: cli.File?, options: RunOptions) -> Text {
   board = read_board(board_file)
-  presses = read_list(presses_file, times.parse_presses)
+  presses = read_input(presses_file, times.parse_presses)
   listing = if options.trace { report.listing(board, presses) } else { "" }
   listing + report.summary(session.replay(board, presses))
 }
@@ -189,7 +189,7 @@ fn survey_list(
 ) -> (Text, Exit) {
   board = read_board(board_file)
   old_board = extras.against.map(file => read_board(file))
-  rows = plan_each(board, old_board, read_list(list_file, sentences.parse_sentences), options)
+  rows = plan_each(board, old_board, read_input(list_file, sentences.parse_sentences), options)
 
   var output = survey_report.sentences(rows, options.least, options.has_limits())
   if old_board is not none { output.add(survey_report.compared_line(rows)) }

@@ -4,7 +4,8 @@ import ./board {
   Action, Board, Button, ButtonId, Choice, Choices, Group, GroupId, Move, Page, PageId,
 }
 import ./scanning { Delay, Rounds, Step, Timing }
-import ./times { next_time, next_word }
+import ./source_text { next_word, normalized, scanner_for }
+import ./times { next_time }
 import ./words { Change, Ending, Phrase, WordPart }
 
 // A page gets its id when it's first named, which may be before it's defined.
@@ -21,8 +22,8 @@ type Parser {
 type Block { label: Text, opened_at: Size, choices: List<Choice> = [] }
 
 pub fn parse_board(text: Str) -> Board {
-  source = times.normalized(text)
-  var parser = Parser { scanner: times.scanner_for(source) }
+  source = normalized(text)
+  var parser = Parser { scanner: scanner_for(source) }
   timing = parser.timing()
   parser.page()
   while parser.scanner.skip_to_token() is not none { parser.page() }

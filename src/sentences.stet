@@ -1,6 +1,6 @@
 // Reads a list of everyday sentences, with how often each is said. Each mistake is a
 // scan.ParseError.
-import ./times
+import ./source_text { byte_order_mark, scanner_for, with_line_feeds }
 
 const blanks = ascii_set(" \t")
 const digits_and_commas = ascii_set("0123456789,")
@@ -13,8 +13,8 @@ pub data Sentence { text: Text, count: Count }
 
 // Returns each sentence once, in the order of their first lines.
 pub fn parse_sentences(text: Str) -> List<Sentence> {
-  source = without_marks(times.normalized(text))
-  var scanner = times.scanner_for(source), counts = Map<Text, Count>()
+  source = without_marks(with_line_feeds(text))
+  var scanner = scanner_for(source), counts = Map<Text, Count>()
   while not scanner.is_at_end() {
     scanner.skip_while(blanks)
     start = scanner.offset()
@@ -43,7 +43,7 @@ fn without_marks(text: Str) -> Text {
   var cleaned = ""
   for line in text.split('\n') {
     var rest = line
-    while rest.strip_prefix("\u{feff}") is some(after) { rest = after }
+    while rest.strip_prefix(byte_order_mark) is some(after) { rest = after }
 
     cleaned.add(rest)
     cleaned.push('\n')

@@ -1,24 +1,7 @@
 // Times as people write them, and the list of presses that's made of them.
 import scan { Scanner }
 import ./scanning { Millis }
-
-const word_ends = ascii_set(" \t\n#\"\{}")
-
-// Takes out what differs between editors: a byte-order mark, and the way that lines end. A scanner
-// needs this, since it ends comments and counts lines only at line feeds.
-pub fn normalized(text: Str) -> Text {
-  text.trim_prefix("\u{feff}").replace("\r\n", "\n").replace("\r", "\n")
-}
-
-// Boards and lists of presses have the same comments.
-pub fn scanner_for(source: Str) -> Scanner { scan.new(source, scan.Comments { line: "#" }) }
-
-// Returns the next word and where it starts. It's empty before a quote, a brace or the end.
-pub fn next_word(edit scanner: Scanner) -> (Text, Size) {
-  _ = scanner.skip_to_token()
-  start = scanner.offset()
-  (scanner.eat_until_one_of(word_ends), start)
-}
+import ./source_text { next_word, normalized, scanner_for }
 
 // Reads `1500ms` or `1.5s`. It refuses anything finer than a millisecond, since rounding could
 // move a press to another choice.
