@@ -1,14 +1,12 @@
 // Proposes presses for a sentence. Nothing that the search finds is shown until it's been replayed.
 import ./board { Board }
 import ./plan { NotFound, Plan }
+import ./plan_report { budget_warning }
 import ./planner { find_plan }
-import ./report
 import ./request { Request }
 import ./scanning { Millis }
 import ./session
 import ./times
-
-const budget_warning = "# The budget ran out, so there may be an easier way.\n"
 
 // A plan that has passed the replay, and the text that was replayed. Only `propose` can make one.
 pub type CheckedPlan { pub readonly plan: Plan, pub readonly printed: Text }
@@ -48,11 +46,7 @@ pub fn propose(board: Board, request: Request) -> CheckedPlan {
   }
 
   found = find_plan(board, request)
-  var printed = report.listing(board, found.presses)
-  summary = report.summary(session.replay(board, found.presses))
-  for line in summary.lines() { printed.add("# {line}\n") }
-  if not found.is_easiest { printed.add(budget_warning) }
-
+  printed = plan_report.text(board, found)
   presses =
     checked_presses(board, request, printed) else panic("the search's presses didn't pass replay")
 

@@ -8,8 +8,9 @@ import ./checked_plan { propose }
 import ./meter { Budget }
 import ./parser
 import ./plan { NotFound }
-import ./report
+import ./plan_report
 import ./request { Measure, Request }
+import ./run_report
 import ./sentences { Sentence }
 import ./session
 import ./survey { Row }
@@ -99,35 +100,20 @@ fn read_input<T: Owned>(
 fn run(board_file: cli.File, presses_file: cli.File?, options: RunOptions) -> Text {
   board = read_board(board_file)
   presses = read_input(presses_file, times.parse_presses)
-  listing = if options.trace { report.listing(board, presses) } else { "" }
-  listing + report.summary(session.replay(board, presses))
+  listing = if options.trace { run_report.listing(board, presses) } else { "" }
+  listing + run_report.summary(session.replay(board, presses))
 }
 
-fn explain(failure: NotFound, request: Request) -> Stop {
+fn no_plan(failure: NotFound, sentence: Str) -> Stop {
   // A search that gave up is never reported as a sentence that can't be said.
   claim result.exit.code == if failure.reason is :out_of_budget { 3 } else { 1 }
 
-  reached = request.sentence.first_bytes(failure.reached)
-  progress = if reached.is_empty() { "" } else { " (the search got as far as \"{reached}\")" }
-  match failure.reason {
-    :unwritten(character) => {
-      code = Int(character).hex(4).upper_ascii()
-      Stop {
-        exit: :no_way,
-        message: "this board can't say that: no button writes \"{character}\" (U+{code})",
-      }
-    }
-    :impossible => Stop { exit: :no_way, message: "this board can't say that{progress}" }
-    :over_limits => Stop {
-      exit: :no_way,
-      message: "this board can't say that within the limits, "
-        + "by presses at the middle of each highlight{progress}",
-    }
-    :out_of_budget => Stop {
-      exit: :gave_up,
-      message: "the budget ran out{progress}, but a larger --budget may find a way",
-    }
+  exit: Exit = match failure.reason {
+    :unwritten(_) | :impossible | :over_limits => :no_way
+    :out_of_budget => :gave_up
   }
+
+  Stop { exit, message: plan_report.explanation(failure, sentence) }
 }
 
 fn plan(board_file: cli.File, sentence: Str, options: SearchOptions) -> Text {
@@ -146,7 +132,7 @@ fn plan(board_file: cli.File, sentence: Str, options: SearchOptions) -> Text {
 
   board = read_board(board_file)
   request = options.request(sentence)
-  checked = propose(board, request) catch failure { fail explain(failure, request) }
+  checked = propose(board, request) catch failure { fail no_plan(failure, sentence) }
   checked.printed
 }
 

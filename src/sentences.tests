@@ -1,5 +1,5 @@
-import ./report { number_text }
 import ./sketches { LineBreak }
+import ./wording { number_text }
 
 fn listed(text: Str) -> List<Text> {
   parse_sentences(text).map(sentence => "{sentence.count}: {sentence.text}")

@@ -1,9 +1,9 @@
 // The text that the survey command prints.
 import ./comparison
-import ./report { effort_text, number_text, with_noun }
 import ./request { Measure }
 import ./survey { Outcome, Row }
 import ./usage { Usage }
+import ./wording { effort_text, number_text, with_noun }
 
 // A line for each sentence, and then the total.
 pub fn sentences(rows: [Row], least: Measure, has_limits: Bool) -> Text {

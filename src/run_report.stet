@@ -1,23 +1,13 @@
-// The text that the commands print.
+// The text that the run command prints.
 import unicode
 import ./board { Board, Choice }
 import ./message { Message }
 import ./scanning { Millis }
 import ./session { Session }
 import ./times { format_time }
+import ./wording { effort_text }
 
 const traced_bytes = 40
-
-// Numbers are as wide here as a survey's totals.
-pub fn number_text(number: i128) -> Text { number.text().with_commas() }
-
-pub fn with_noun(number: i128, singular: Str, plural: Str) -> Text {
-  "{number_text(number)} {if number == 1 { singular } else { plural }}"
-}
-
-pub fn effort_text(presses: i128, waiting: i128) -> Text {
-  "{with_noun(presses, "press", "presses")}, {format_time(waiting)} of waiting"
-}
 
 // The speech on one line, and its effort on the next.
 pub fn summary(session: Session) -> Text {
