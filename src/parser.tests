@@ -110,6 +110,21 @@ test "a button can't have actions that contradict each other" {
   expect mistake(with_button("\"a\" {actions}")).contains("a button has undo alone, or one")
 }
 
+test "a mistake is at the action that's out of order, or at the label if undo isn't alone" {
+  rule = "a button has undo alone, or one word action and then one page action"
+  expect mistake(with_button(`"a" ` + each("word undo", "undo undo", "stay word", "word space")))
+    == "2:17 {rule}"
+  expect mistake(with_button(`"a" undo word stay close`)) == "2:27 {rule}"
+  expect mistake(with_button(`"a" ` + each("undo word", "undo stay", "undo word close")))
+    == "2:8 {rule}"
+}
+
+test "the first action that's out of place is still read for its own mistakes, but no later one" {
+  expect mistake(with_button(`"a" stay ending "a" "i"`)) == "2:28 expected to"
+  expect mistake(with_button(`"a" stay go "home"`)) == "2:20 expected a page's name, without quotes"
+  expect mistake(with_button(`"a" stay word go "home"`)).starts_with("2:17 a button has undo alone")
+}
+
 test "whatever its actions, a button that's accepted can change the words or the page" {
   words = each("", "word", "prefix", "suffix", "space", `ending "i" to "a"`)
   page = each("", "close", "stay", "go home", "open home")
