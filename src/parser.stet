@@ -138,33 +138,30 @@ fn Parser.choices(edit self, page_start: Size) -> Choices {
   }
 }
 
+// One of the actions that follow a button's label, as it's written.
+type Part = undo | word_action(Change) | page_action(Move)
+
+// A button's parts have to come in rising order, so it has at most one of each kind.
+table order_of(part: Part) -> Int {
+  :undo           => 0
+  :word_action(_) => 1
+  :page_action(_) => 2
+}
+
+const button_rule = "a button has undo alone, or one word action and then one page action"
+
 fn Parser.button(edit self) -> Button {
   (_, start) = @peek_word()
   label = @label()
-  is_undo = @eat_word("undo")
-  change = @change(label, start)
-  move = @move()
-
-  (next, next_start) = @peek_word()
-  has_more = @change(label, start) is not none or @move() is not none or next == "undo"
-  if is_undo and (change is not none or move is not none) or has_more {
-    at = if has_more { next_start } else { start }
-    fail @scanner.error_at(
-      at,
-      "a button has undo alone, or one word action and then one page action",
-    )
-  }
-
-  if change is none and move is some(:stay) {
-    fail @scanner.error_at(start, "stay alone does nothing; to say the label, write word stay")
-  }
-
-  action: Action = if is_undo {
-    :undo
-  } else if change is none and move is none {
-    :act(:word(@checked_words(label, start)), :close)
-  } else {
-    :act(change else :nothing, move else :close)
+  action: Action = match @parts(label, start) {
+    [] => :act(:word(@checked_words(label, start)), :close)
+    [:undo] => :undo
+    [:word_action(change)] => :act(change, :close)
+    [:page_action(:stay)] =>
+      fail @scanner.error_at(start, "stay alone does nothing; to say the label, write word stay")
+    [:page_action(move)] => :act(:nothing, move)
+    [:word_action(change), :page_action(move)] => :act(change, move)
+    else => fail @scanner.error_at(start, button_rule)
   }
 
   id = ButtonId(@button_count)
@@ -172,28 +169,48 @@ fn Parser.button(edit self) -> Button {
   Button { id, label, action }
 }
 
-fn Parser.change(edit self, label: Str, label_start: Size) -> Change? {
-  if @eat_word("word") { return :word(@words_or_label(label, label_start)) }
-  if @eat_word("prefix") { return :prefix(@words_or_label(label, label_start)) }
-  if @eat_word("suffix") { return :suffix(@words_or_label(label, label_start)) }
-  if @eat_word("space") { return :space }
-  if not @eat_word("ending") { return none }
+fn Parser.parts(edit self, label: Str, label_start: Size) -> List<Part> {
+  var parts = List<Part>()
+  loop {
+    (_, start) = @peek_word()
+    part = @part(label, label_start) else return parts
+    if parts.last() is some(previous) and order_of(part) <= order_of(previous) {
+      fail @scanner.error_at(start, button_rule)
+    }
 
+    parts.push(part)
+  }
+}
+
+// Reads nothing if the next word isn't an action.
+fn Parser.part(edit self, label: Str, label_start: Size) -> Part? {
+  before = @scanner
+  match next_word(edit @scanner).0 {
+    "undo" => :undo
+    "word" => :word_action(:word(@words_or_label(label, label_start)))
+    "prefix" => :word_action(:prefix(@words_or_label(label, label_start)))
+    "suffix" => :word_action(:suffix(@words_or_label(label, label_start)))
+    "ending" => :word_action(:endings(@endings()))
+    "space" => :word_action(:space)
+    "go" => :page_action(:go(@page_id()))
+    "open" => :page_action(:open(@page_id()))
+    "close" => :page_action(:close)
+    "stay" => :page_action(:stay)
+    else => {
+      @scanner = before
+      none
+    }
+  }
+}
+
+fn Parser.endings(edit self) -> List<Ending> {
   var endings = List<Ending>()
   loop {
     from = @ending()
     if not @eat_word("to") { fail @scanner.error_at(@peek_word().1, "expected to") }
     endings.push(Ending { from, to: @ending() })
-    if not @eat_word("or") { return :endings(endings) }
+    if not @eat_word("or") { return endings }
   }
-}
-
-fn Parser.move(edit self) -> Move? {
-  if @eat_word("go") { return :go(@page_id()) }
-  if @eat_word("open") { return :open(@page_id()) }
-  if @eat_word("stay") { return :stay }
-  if @eat_word("close") { return :close }
-  none
 }
 
 fn Parser.label(edit self) -> Text {
