@@ -1,4 +1,5 @@
 import ./parser { parse_board }
+import ./sample_boards { detour }
 
 fn two_words() -> Board {
   parse_board(`scan 1s page home { button "maji" button "chai" }`)
@@ -19,13 +20,11 @@ test "the check refuses presses that go over a limit" {
 }
 
 test "a checked plan has the presses that it prints, and says whether the budget ran out" {
-  detour = parse_board(
-    `scan 2s page p { button "cups" button "-" ending "s" to "" button "x" button "cup" }`
-  )
-  hurried = propose(detour, Request { sentence: "cup", budget: 5 })
+  cups = parse_board(detour)
+  hurried = propose(cups, Request { sentence: "cup", budget: 5 })
   expect hurried.plan == Plan { presses: [7000], is_easiest: false }
   expect times.parse_presses(hurried.printed) == hurried.plan.presses
-  thorough = propose(detour, Request { sentence: "cup", budget: 100 })
+  thorough = propose(cups, Request { sentence: "cup", budget: 100 })
   expect thorough.plan == Plan { presses: [1000, 4000], is_easiest: true }
   expect times.parse_presses(thorough.printed) == thorough.plan.presses
 }

@@ -1,10 +1,8 @@
 // These tests run the real main on a simulated machine.
 import server/scenarios { CommandResult, run_command, write_file }
 import ./by_hand
+import ./sample_boards { broken, detour, english, lingering_pages, swahili, thanks }
 import ./sketches { Items, Sketch, most_choices }
-
-const swahili: Str = embed "../boards/swahili.board"
-const english: Str = embed "../boards/english.board"
 
 const over_limits =
   "this board can't say that within the limits, by presses at the middle of each highlight"
@@ -15,6 +13,25 @@ fn with_boards(scene: fn()) {
 
 fn refusal(exit_code: u8, message: Str) -> CommandResult {
   CommandResult { exit_code, stderr: "oneswitch: {message}\n" }
+}
+
+fn printed(exit_code: u8, lines: [Str]) -> CommandResult {
+  CommandResult { exit_code, stdout: lines.join("\n") + "\n" }
+}
+
+// What run says on the board in that file, if each press comes that many ms after the one before.
+fn speech_after(board_file: Str, gaps: [Int]) -> Text {
+  var presses = "", now = 0
+  for gap in gaps {
+    now += gap
+    presses.add("{now}ms ")
+  }
+
+  run_command("run {board_file}", input: presses).stdout.lines()[0]
+}
+
+fn limit_on(max_presses: Int?) -> Text {
+  if max_presses is some(most) { "--max-presses {most}" } else { "" }
 }
 
 test "run prints the speech and its effort" with scenarios {
@@ -41,25 +58,7 @@ test "a trace shows each press, and how undo restores the words and the page" wi
   })
 }
 
-const lingering_pages = """
-  page home \{
-    button "Things" open things
-    button "un-" prefix "un" open things
-    button "yes"
-    button "More" go more
-  }
-  page things \{
-    button "tea"
-    button "hot" word stay
-    group "Food" \{ button "rice" button "beans" }
-  }
-  page more \{
-    button "please"
-    button "Things" open things
-  }
-  """
-
-// Runs presses on those pages, as the file a.board.
+// Runs presses on the lingering pages, as the file a.board.
 fn lingered(settings: Str, presses: Str, options: Str = "") -> CommandResult {
   write_file("a.board", "{settings}\n{lingering_pages}\n")
   run_command("run a.board {options}", input: presses)
@@ -130,7 +129,7 @@ test "without linger a temporary page stays, and linger 0 is a mistake" with sce
 
 test "bad input is refused, with its file and place" with scenarios {
   with_boards(() => {
-    write_file("broken", "scan 1s\npage a \{ button \"b\" go c }")
+    write_file("broken", broken)
     expect run_command("run broken") == refusal(2, "broken:2:24: there's no page called c")
     expect run_command("run missing") == refusal(2, "missing: no such file or folder")
     expect run_command("run swahili missing") == refusal(2, "missing: no such file or folder")
@@ -195,13 +194,8 @@ test "a plan can be given to run, and says its sentence with the same effort" wi
 
 // What the English board says after a verb and an ending, each given by its place in its group.
 fn verb_form(group: Int, verb: Int, ending: Int) -> Text {
-  var presses = "", now = 0
-  for position in [1, group, verb, 3, ending] {
-    now += 1000 + 1200 * position
-    presses.add("{now}ms ")
-  }
-
-  run_command("run english", input: presses).stdout.lines()[0]
+  gaps = [1, group, verb, 3, ending].map(position => 1000 + 1200 * position)
+  speech_after("english", gaps)
 }
 
 test "the English board says goes and felt" with scenarios {
@@ -297,14 +291,9 @@ test "whatever run says can be planned within that effort, and run says it again
 ) with scenarios {
   with_boards(() => {
     write_file("b", sketch.source())
-    var presses = "", now = 0
-    for position in walk {
-      now += sketch.wait_for(position)
-      presses.add("{now}ms ")
-    }
-
-    sentence = run_command("run b", input: presses).stdout.lines()[0]
-    limits = "--max-presses {walk.size} --max-waiting {now}ms"
+    gaps = walk.map(position => sketch.wait_for(position))
+    sentence = speech_after("b", gaps)
+    limits = "--max-presses {walk.size} --max-waiting {gaps.sum()}ms"
     planned = run_command("plan b '{sentence}' --least {least.name} {limits}")
     said = run_command("run b", input: planned.stdout).stdout.lines()
     expect planned.exit_code == 0 and said[0] == sentence
@@ -321,17 +310,12 @@ test "against presses at any times, a plan loses at most half a step each, and s
 ) with scenarios {
   with_boards(() => {
     write_file("b", sketch.source())
-    var presses = "", now = 0
-    for gap in gaps {
-      now += gap
-      presses.add("{now}ms ")
-    }
-
-    sentence = run_command("run b", input: presses).stdout.lines()[0]
+    sentence = speech_after("b", gaps.map(gap => Int(gap)))
+    waiting = gaps.sum()
     command = "plan b '{sentence}' --max-presses {gaps.size} --max-waiting"
-    expect run_command("{command} {now + gaps.size * (sketch.step / 2)}ms").exit_code == 0
+    expect run_command("{command} {waiting + gaps.size * (sketch.step / 2)}ms").exit_code == 0
 
-    tight = run_command("{command} {now}ms")
+    tight = run_command("{command} {waiting}ms")
     if tight.exit_code != 0 {
       expect tight.exit_code == 1 and tight.stderr.starts_with("oneswitch: {over_limits}")
     }
@@ -359,19 +343,11 @@ const quick = """
   }
   """
 
-// With a budget of 5, "cups" gets its easiest plan, "cup" gets a harder one, and "x x" gets none.
-const detour =
-  `scan 2s page p { button "cups" button "-" ending "s" to "" button "x" button "cup" }`
-
 // Surveys a list on a board, as the files day.txt and a.board.
 fn surveyed(source: Str, list: Str, options: Str = "") -> CommandResult {
   write_file("a.board", source)
   write_file("day.txt", list)
   run_command("survey a.board day.txt {options}")
-}
-
-fn printed(exit_code: u8, lines: [Str]) -> CommandResult {
-  CommandResult { exit_code, stdout: lines.join("\n") + "\n" }
 }
 
 test "a survey gives each sentence's effort, and weighs the total by the counts" with scenarios {
@@ -544,7 +520,7 @@ test "a board gains nothing from a search that gave up on the earlier one" with 
 
 test "a mistake in the earlier board gives its place, and no report" with scenarios {
   with_boards(() => {
-    write_file("broken", "scan 1s\npage a \{ button \"b\" go c }")
+    write_file("broken", broken)
     expect surveyed(quick, "yes", "--against broken")
       == refusal(2, "broken:2:24: there's no page called c")
   })
@@ -662,10 +638,6 @@ test "a rub-out button doesn't take away a plan that's within the limits" with s
   })
 }
 
-// It has "!" only in a label, and its remover keeps a search from ever finishing.
-const thanks = `scan 1s page home { button "thank you" button "tea" button "-s" suffix "s"`
-  + ` button "one!" ending "s" to "" }`
-
 test "a sentence is lost with the only button that wrote one of its characters" with scenarios {
   with_boards(() => {
     write_file("old.board", thanks.replace("}", `button "!" suffix }`))
@@ -711,21 +683,14 @@ test "a survey is what a helper would get by adding up each sentence's own plan"
 
     var list = "", counts = Map<Text, Int>()
     for line in lines {
-      var presses = "", now = 0
-      for position in line.walk {
-        now += sketch.wait_for(position)
-        presses.add("{now}ms ")
-      }
-
       speaker = if line.is_from_old_board { "old" } else { "new" }
-      said = run_command("run {speaker}", input: presses).stdout.lines()[0]
+      said = speech_after(speaker, line.walk.map(position => sketch.wait_for(position)))
       sentence = if said.is_empty() { sketch.alphabet.first } else { said }
       list.add("{line.count} x {sentence}\n")
       counts.get_or_insert(sentence, 0) += line.count
     }
 
-    limit = if max_presses is some(most) { "--max-presses {most}" } else { "" }
-    options = "--least {least.name} --budget {budget} {limit}"
+    options = "--least {least.name} --budget {budget} {limit_on(max_presses)}"
     entries = counts.map((sentence, count) => by_hand.Entry {
       sentence,
       count,
@@ -758,8 +723,8 @@ test "on any budget, plan refuses by a character just when no button writes it" 
       :look_alike => "ű"
     })
 
-    limit = if max_presses is some(most) { "--max-presses {most}" } else { "" }
-    planned = run_command("plan b '{characters.join("")}' --budget {budget} {limit}")
+    planned =
+      run_command("plan b '{characters.join("")}' --budget {budget} {limit_on(max_presses)}")
     if characters.first_where(c => c != " " and not sketch.written().contains(c)) is some(missing) {
       expect planned.exit_code == 1 and planned.stdout.is_empty()
       expect planned.stderr.contains("can't say that: no button writes \"{missing}\" (U+")

@@ -2,6 +2,7 @@ import ./meter { Budget }
 import ./parser { parse_board }
 import ./planner { find_plan }
 import ./request { Measure }
+import ./sample_boards { detour }
 import ./session { Session, replay }
 import ./sketches { Item, Letter, Sketch, most_choices }
 
@@ -18,21 +19,21 @@ fn find(pages: Str, sentence: Str, budget: Budget = 10_000) -> List<Millis> {
   find_presses(board_of(pages), Request { sentence, budget })
 }
 
+// "nina" takes two quick presses, or one slow one.
+const nina = `page home { button "ni" prefix button "na" button "x" button "y" button "nina" }`
+
 test "the quickest way is found, even if it takes more presses" {
-  pages = `page home { button "ni" prefix button "na" button "x" button "y" button "nina" }`
-  expect find(pages, "nina") == [1000, 4000]
-  expect find(pages, "") == []
+  expect find(nina, "nina") == [1000, 4000]
+  expect find(nina, "") == []
 }
 
 test "the fewest presses can be asked for instead" {
-  five =
-    board_of(`page home { button "ni" prefix button "na" button "x" button "y" button "nina" }`)
+  five = board_of(nina)
   expect find_presses(five, Request { sentence: "nina", budget: 100, least: :presses }) == [9000]
 }
 
 test "a slower start is kept if only it can finish within the limit on presses" {
-  five =
-    board_of(`page home { button "ni" prefix button "na" button "x" button "y" button "nina" }`)
+  five = board_of(nina)
   request = Request { sentence: "nina x", budget: 100, max_presses: 2 }
   expect find_presses(five, request) == [9000, 14_000]
   expect find_presses(five, Request { ..request, max_waiting: 14_000 }) == [9000, 14_000]
@@ -43,8 +44,7 @@ test "a slower start is kept if only it can finish within the limit on presses" 
 }
 
 test "a start with more presses is kept if only it can finish within the limit on waiting" {
-  five =
-    board_of(`page home { button "ni" prefix button "na" button "x" button "y" button "nina" }`)
+  five = board_of(nina)
   request = Request { sentence: "nina x", budget: 100, least: :presses, max_waiting: 14_000 }
   expect find_presses(five, request) == [9000, 14_000]
   expect find_presses(five, Request { ..request, max_waiting: 13_999 }) == [1000, 4000, 9000]
@@ -79,18 +79,18 @@ test "the budget ends a search that could stray for ever" {
 }
 
 test "if the budget runs out, a way that strays less is given, but not called the easiest" {
-  detour = board_of(`page p { button "cups" button "-" ending "s" to "" button "x" button "cup" }`)
+  cups = parse_board(detour)
   request = Request { sentence: "cup", budget: 5 }
-  expect find_plan(detour, request) == Plan { presses: [7000], is_easiest: false }
-  expect find_plan(detour, Request { ..request, budget: 100 })
+  expect find_plan(cups, request) == Plan { presses: [7000], is_easiest: false }
+  expect find_plan(cups, Request { ..request, budget: 100 })
     == Plan { presses: [1000, 4000], is_easiest: true }
 }
 
 test "a way without removers is given when the budget runs out, but not called the easiest" {
-  detour = board_of(`page p { button "cups" button "-" ending "s" to "" button "x" button "cup" }`)
-  expect find_plan(detour, Request { sentence: "x x", budget: 6 })
+  cups = parse_board(detour)
+  expect find_plan(cups, Request { sentence: "x x", budget: 6 })
     == Plan { presses: [5000, 10_000], is_easiest: false }
-  expect find_plan(detour, Request { sentence: "x x", budget: 5 }) fails NotFound {
+  expect find_plan(cups, Request { sentence: "x x", budget: 5 }) fails NotFound {
     reason: :out_of_budget,
     ..,
   }
@@ -105,10 +105,10 @@ test "a way that presses a remover is kept if it's the easier one, or the only o
 
 test "each stray byte adds a step to the cost of trying a button" {
   // Three passes try the four buttons at the start, and the last tries them after "cupũ" too.
-  detour = board_of(`page p { button "cupũ" button "-" ending "ũ" to "" button "x" button "cup" }`)
+  cups = parse_board(detour.replace(`"cups"`, `"cupũ"`).replace(`"s"`, `"ũ"`))
   steps = 3 * 4 + 4 * (1 + "ũ".size)
-  expect find_plan(detour, Request { sentence: "cup", budget: steps }).is_easiest
-  expect not find_plan(detour, Request { sentence: "cup", budget: steps - 1 }).is_easiest
+  expect find_plan(cups, Request { sentence: "cup", budget: steps }).is_easiest
+  expect not find_plan(cups, Request { sentence: "cup", budget: steps - 1 }).is_easiest
 }
 
 test "the largest budget is as good as no limit" {

@@ -1,9 +1,8 @@
 import ./board { PageId }
 import ./message { Message }
+import ./words { swap_ending }
 
 const ample = 1_000_000_000
-
-fn swap_ending(from: Str, to: Str) -> Change { :endings([Ending { from, to }]) }
 
 fn is_hopeful(start: Str, sentence: Str, changes: [Change], budget: Budget = ample) -> Bool {
   var meter = Meter(ample)

@@ -10,7 +10,7 @@ fn said(changes: [Change]) -> Text {
   words.into_text() else panic("changes keep the words in UTF-8")
 }
 
-fn swap_ending(from: Str, to: Str) -> Change { :endings([Ending { from, to }]) }
+pub fn swap_ending(from: Str, to: Str) -> Change { :endings([Ending { from, to }]) }
 
 test "words get a space between them, and none before the first" {
   expect said([:word("habari yako"), :nothing, :word("rafiki")]) == "habari yako rafiki"
