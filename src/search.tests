@@ -1,15 +1,17 @@
+import ./every_run { FewPresses }
 import ./meter { Budget }
 import ./parser { parse_board }
 import ./planner { find_plan }
+import ./ranking { easiest_allowed, in_order_of }
 import ./request { Measure }
 import ./sample_boards { detour }
 import ./session { Session, replay }
 import ./sketches { Item, Letter, Sketch, most_choices }
 
 // Each press takes 1s, and another 2s for each choice that it lets pass.
-fn board_of(pages: Str) -> Board { parse_board("scan 2s {pages}") }
+pub fn board_of(pages: Str) -> Board { parse_board("scan 2s {pages}") }
 
-fn find_presses(board: Board, request: Request) -> List<Millis> {
+pub fn find_presses(board: Board, request: Request) -> List<Millis> {
   found = find_plan(board, request)
   expect found.is_easiest
   found.presses
@@ -190,104 +192,8 @@ test "a start with more presses is kept if only it leaves time for a later wait"
   expect find_presses(pages, request) == [1000, 4000, 7000, 7000 + linger * 4000 + 5000]
 }
 
-table Words | source: Str {
-  nothing   | ""
-  word      | `word "a"`
-  phrase    | `word "ab a"`
-  prefix    | `prefix "a"`
-  other     | `prefix "b"`
-  suffix    | `suffix "b"`
-  space     | "space"
-  swap      | `ending "a" to "b"`
-  grow      | `ending "b" to "ba" or "" to "b"`
-  shrink    | `ending "ab" to "b"`
-  erase     | `ending "b" to ""`
-}
-
-table Pages | source: Str {
-  close     | "close"
-  stay      | "stay"
-  go_first  | "go first"
-  go_second | "go second"
-  open      | "open second"
-}
-
-type Buttons = [(Words, Pages); 6]
-
-fn button_source(change: Words, move: Pages) -> Text {
-  // A board can't have stay alone.
-  words: Words = if change is :nothing and move is :stay { :space } else { change }
-  "button \"x\" {words.source} {move.source}"
-}
-
-fn small_board(buttons: Buttons, settings: Str = "") -> Board {
-  [a, b, c, d, e, f] =
-    buttons.map(((change, move)) => button_source(change, move)) else panic("there are six")
-  first = "page first \{ {a} group \"g\" \{ {b} {c} } {d} }"
-  board_of("delay 6s {settings} {first} page second \{ {e} button \"u\" undo {f} }")
-}
-
-const most_presses = 5
-
-// Tries every run of a few presses in a real session, including those that undo or let the
-// highlight come round again, or let a page close after one round. Returns the efforts with which
-// each sentence was said.
-fn try_everything(board: Board) -> Map<Text, Set<Effort>> {
-  var efforts = Map<Text, Set<Effort>>(), sessions: List<Session> = [Session.new(board)]
-  while sessions.pop() is some(current) {
-    efforts.get_or_insert(current.message.speech(), Set()).add(current.effort)
-    if current.effort.presses == most_presses { continue }
-    may_close = board.timing.linger is not none and current.message.view.temporary is not none
-    for position in 0..if may_close { 6 } else { 4 } {
-      var next = copy current
-      _ = next.press(board, current.effort.waiting + 7000 + 2000 * position)
-      sessions.push(next)
-    }
-  }
-
-  efforts
-}
-
-test "whatever a few presses can say is found, and with no more effort" (buttons: Buttons) {
-  small = small_board(buttons, each("", "linger 1"))
-  for sentence, efforts in try_everything(small) {
-    found = replay(small, find_presses(small, Request { sentence, budget: 10_000_000 }))
-    expect found.message.speech() == sentence
-    for effort in efforts {
-      expect (found.effort.waiting, found.effort.presses) <= (effort.waiting, effort.presses)
-    }
-  }
-}
-
-type FewPresses = Int where 0 <= it <= most_presses
-type Seconds = Int where 0 <= it <= 60
-
-test "within limits, the search finds exactly the best way, or says that there's none" (
-  buttons: Buttons,
-  least: Measure,
-  max_presses: FewPresses,
-  max_seconds: Seconds?,
-) {
-  small = small_board(buttons, each("", "linger 1"))
-  max_waiting = max_seconds.map(seconds => seconds * 1000)
-  for sentence, efforts in try_everything(small) {
-    allowed = efforts.keys().filter(effort => {
-      effort.presses <= max_presses and effort.waiting <= (max_waiting else effort.waiting)
-    })
-
-    request = Request { sentence, budget: 10_000_000, least, max_presses, max_waiting }
-    best = allowed.min_by(effort => match least {
-      :waiting => (effort.waiting, effort.presses)
-      :presses => (effort.presses, effort.waiting)
-    })
-
-    if best is some(effort) {
-      found = replay(small, find_presses(small, request))
-      expect found.message.speech() == sentence and found.effort == effort
-    } else {
-      expect find_presses(small, request) fails NotFound { reason: :over_limits, .. }
-    }
-  }
+fn Survey.easiest(self, request: Request) -> Effort? {
+  easiest_allowed(try @efforts.get(request.sentence), request)
 }
 
 // `efforts` has the least waiting with which each sentence can be said, for each number of presses
@@ -296,7 +202,7 @@ data Survey { depth: Int, efforts: Map<Text, List<Effort>> }
 
 // Tries every highlight in real sessions, a press at a time, for as long as there are few of them.
 // Where two show the same words and screen, the quicker goes on, so this gets much further than
-// `try_everything`.
+// `try_every_run`.
 fn survey_of(sketch: Sketch, board: Board) -> Survey {
   var efforts = Map<Text, List<Effort>>(), sessions: List<Session> = [Session.new(board)], depth = 0
   loop {
@@ -338,23 +244,6 @@ fn Survey.sentences(self, sketch: Sketch) -> List<Text> {
   }
 
   sentences
-}
-
-fn in_order_of(least: Measure, effort: Effort) -> (Int, Int) {
-  if least is :waiting {
-    (effort.waiting, effort.presses)
-  } else {
-    (effort.presses, effort.waiting)
-  }
-}
-
-fn Survey.easiest(self, request: Request) -> Effort? {
-  allowed = (try @efforts.get(request.sentence)).filter(effort => {
-    effort.presses <= (request.max_presses else effort.presses)
-      and effort.waiting <= (request.max_waiting else effort.waiting)
-  })
-
-  allowed.min_by(effort => in_order_of(request.least, effort))
 }
 
 type SmallBudget = Int where 0 <= it <= 400
