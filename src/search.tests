@@ -1,12 +1,17 @@
-import ./every_run { FewPresses }
+// Examples of the search, which is called through `find_plan`, as the commands call it. It's also
+// compared with two exhaustive models, in every_run.tests and quickest_runs.tests.
 import ./meter { Budget }
 import ./parser { parse_board }
 import ./planner { find_plan }
-import ./ranking { easiest_allowed, in_order_of }
 import ./request { Measure }
 import ./sample_boards { detour }
-import ./session { Session, replay }
-import ./sketches { Item, Letter, Sketch, most_choices }
+
+// "nina" takes two quick presses, or one slow one.
+const nina = `page home { button "ni" prefix button "na" button "x" button "y" button "nina" }`
+
+// Nothing on the second page leads back to the first.
+const dead_end =
+  `page a { button "ni" prefix open b button "soma" } page b { button "x" word stay }`
 
 // Each press takes 1s, and another 2s for each choice that it lets pass.
 pub fn board_of(pages: Str) -> Board { parse_board("scan 2s {pages}") }
@@ -20,9 +25,6 @@ pub fn find_presses(board: Board, request: Request) -> List<Millis> {
 fn find(pages: Str, sentence: Str, budget: Budget = 10_000) -> List<Millis> {
   find_presses(board_of(pages), Request { sentence, budget })
 }
-
-// "nina" takes two quick presses, or one slow one.
-const nina = `page home { button "ni" prefix button "na" button "x" button "y" button "nina" }`
 
 test "the quickest way is found, even if it takes more presses" {
   expect find(nina, "nina") == [1000, 4000]
@@ -88,23 +90,6 @@ test "if the budget runs out, a way that strays less is given, but not called th
     == Plan { presses: [1000, 4000], is_easiest: true }
 }
 
-test "a way without removers is given when the budget runs out, but not called the easiest" {
-  cups = parse_board(detour)
-  expect find_plan(cups, Request { sentence: "x x", budget: 6 })
-    == Plan { presses: [5000, 10_000], is_easiest: false }
-  expect find_plan(cups, Request { sentence: "x x", budget: 5 }) fails NotFound {
-    reason: :out_of_budget,
-    ..,
-  }
-}
-
-test "a way that presses a remover is kept if it's the easier one, or the only one" {
-  first = `button "s" suffix button "-" ending "s" to "" or "x" to "y" button "x" button "z"`
-  pages = board_of("page p \{ {first} {each("", `button "y"`)} }")
-  expect find_plan(pages, Request { sentence: "y", budget: 40 })
-    == Plan { presses: [5000, 8000], is_easiest: false }
-}
-
 test "each stray byte adds a step to the cost of trying a button" {
   // Three passes try the four buttons at the start, and the last tries them after "cupũ" too.
   cups = parse_board(detour.replace(`"cups"`, `"cupũ"`).replace(`"s"`, `"ũ"`))
@@ -128,10 +113,6 @@ test "with too many endings to lay tracks for, a way through one of them is stil
     ..,
   }
 }
-
-// Nothing on the second page leads back to the first.
-const dead_end =
-  `page a { button "ni" prefix open b button "soma" } page b { button "x" word stay }`
 
 test "a way may wait for a page to close, if that's the only way out" {
   expect find(dead_end, "nisoma") fails NotFound { reason: :impossible, .. }
@@ -190,144 +171,4 @@ test "a start with more presses is kept if only it leaves time for a later wait"
 
   request = Request { sentence: "nitasoma", budget: 1000, least: each(Measure.all) }
   expect find_presses(pages, request) == [1000, 4000, 7000, 7000 + linger * 4000 + 5000]
-}
-
-fn Survey.easiest(self, request: Request) -> Effort? {
-  easiest_allowed(try @efforts.get(request.sentence), request)
-}
-
-// `efforts` has the least waiting with which each sentence can be said, for each number of presses
-// up to `depth`.
-data Survey { depth: Int, efforts: Map<Text, List<Effort>> }
-
-// Tries every highlight in real sessions, a press at a time, for as long as there are few of them.
-// Where two show the same words and screen, the quicker goes on, so this gets much further than
-// `try_every_run`.
-fn survey_of(sketch: Sketch, board: Board) -> Survey {
-  var efforts = Map<Text, List<Effort>>(), sessions: List<Session> = [Session.new(board)], depth = 0
-  loop {
-    for current in sessions {
-      efforts.get_or_insert(current.message.speech(), []).push(current.effort)
-    }
-
-    if depth == 12 or sessions.size > 40 { return Survey { depth, efforts } }
-    var quickest = Map<(Text, Bool, View, Text), Session>()
-    for current in sessions {
-      // This goes past a temporary page's rounds, to each choice of the page that it covered.
-      rounds = if current.message.view.temporary is none { 0 } else { sketch.linger else 0 }
-      for position in 0..=most_choices * (rounds + 1) {
-        var next = copy current
-        choice = next.press(board, current.effort.waiting + sketch.wait_for(position))
-        group = if choice is some(:group(id)) { "{Int(id)}" } else { "" }
-        screen = (Text(next.message.speech()), next.message.is_open, next.message.view, group)
-        if quickest.get(screen) is some(rival) and rival.effort.waiting <= next.effort.waiting {
-          continue
-        }
-
-        quickest[screen] = next
-      }
-    }
-
-    sessions = quickest.values()
-    depth += 1
-  }
-}
-
-// Some of the sentences that were said, each with a few that differ from it by a letter.
-fn Survey.sentences(self, sketch: Sketch) -> List<Text> {
-  (first, second) = (sketch.alphabet.first, sketch.alphabet.second)
-  said = @efforts.keys()
-  var sentences = List<Text>()
-  for chunk in said.chunks(said.size.ceil_div(12)) {
-    sentence = chunk[chunk.size - 1]
-    sentences.extend([sentence, sentence + first, sentence.trim_suffix(first) + second])
-  }
-
-  sentences
-}
-
-type SmallBudget = Int where 0 <= it <= 400
-type SparePresses = Int where 0 <= it <= 2
-type ShortWait = Int where 0 <= it <= 60  // in milliseconds, as a sketch's times are
-
-test "with nested groups and any script, the search finds exactly the best way, or none" (
-  sketch: Sketch,
-  least: Measure,
-  spare_presses: SparePresses,
-  max_waiting: ShortWait?,
-) {
-  parsed = parse_board(sketch.source())
-  survey = survey_of(sketch, parsed)
-  max_presses = max(survey.depth - spare_presses, 0)
-  for sentence in survey.sentences(sketch) {
-    request = Request { sentence, budget: 10_000_000, least, max_presses, max_waiting }
-    if survey.easiest(request) is some(effort) {
-      found = replay(parsed, find_presses(parsed, request))
-      expect found.message.speech() == sentence and found.effort == effort
-    } else if sentence.char_list().any(c => c != ' ' and not sketch.written().contains("{c}")) {
-      expect find_plan(parsed, request) fails NotFound { reason: :unwritten(_), .. }
-    } else {
-      expect find_plan(parsed, request) fails NotFound { reason: :impossible | :over_limits, .. }
-    }
-  }
-}
-
-test "a search that's cut short never calls a sentence unsayable, or a harder way the easiest" (
-  sketch: Sketch,
-  least: Measure,
-  budget: SmallBudget,
-  max_waiting: ShortWait?,
-) {
-  parsed = parse_board(sketch.source())
-  survey = survey_of(sketch, parsed)
-  for sentence in survey.sentences(sketch) {
-    request = Request { sentence, budget, least, max_waiting }
-    known = survey.easiest(request)
-    found = find_plan(parsed, request) catch failure {
-      expect failure.reason is :out_of_budget or known is none
-      continue
-    }
-
-    replayed = replay(parsed, found.presses)
-    expect replayed.message.speech() == sentence
-    expect replayed.effort.waiting <= (max_waiting else replayed.effort.waiting)
-    if found.is_easiest and known is some(effort) {
-      expect in_order_of(least, replayed.effort) <= in_order_of(least, effort)
-    }
-  }
-}
-
-// An undo button is as good as one that's never pressed, since no plan needs it.
-fn never_removing(item: Item) -> Item {
-  some((:endings(swaps), _)) = item.action else return item
-  if swaps.any(((_, to)) => to.is_empty()) { Item { ..item, action: none } } else { item }
-}
-
-type Place = Int where 0 <= it < most_choices
-
-test "on any budget, a remover never makes a plan harder or takes it away, but for its place" (
-  drawn: Sketch,
-  place: Place,
-  removed: Letter,
-  least: Measure,
-  budget: SmallBudget,
-  max_presses: FewPresses?,
-  max_waiting: ShortWait?,
-) {
-  var sketch = copy drawn
-  sketch.home[place].action = (:endings([([removed], [])]), :close)  // It may have others too.
-  var plain_sketch = copy sketch
-  for edit item in plain_sketch.home { item = never_removing(item) }
-  for edit item in plain_sketch.second { item = never_removing(item) }
-  for edit item in plain_sketch.third { item = never_removing(item) }
-
-  (parsed, plain) = (parse_board(sketch.source()), parse_board(plain_sketch.source()))
-  for sentence in survey_of(plain_sketch, plain).sentences(sketch) {
-    request = Request { sentence, budget, least, max_presses, max_waiting }
-    rival = find_plan(plain, request) catch _ { continue }
-    found = replay(parsed, find_plan(parsed, request).presses)
-    expect found.message.speech() == sentence
-    expect in_order_of(least, found.effort)
-      <= in_order_of(least, replay(plain, rival.presses).effort)
-  }
 }
