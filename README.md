@@ -1,22 +1,21 @@
 # oneswitch
 
-A language for communication boards that people use with one switch, as a highlight moves past the
-choices. The command replays timed presses and prints what they say. It also finds presses that say
-a given sentence, so a helper can see what that sentence, or a whole day's talk, costs on a board.
+Some people speak by pressing one switch as a highlight moves past the choices on a communication
+board. Every sentence costs them presses and waiting, and how much depends on how the board is laid
+out. oneswitch is for the helpers who make those boards. You write a board as a text file, and
+oneswitch shows what a sentence, or a whole day's talk, would cost on it.
 
-Build it with `stet release -o out/oneswitch`. boards/ has a Swahili and an English board to start
-from.
+Build it in this folder, where all of the examples below are run:
 
-## Running presses
+    stet release -o out/oneswitch
 
-Presses are times from the start, such as `1.5s` or `1500ms`, in order, in a file or on standard
-input. `--trace` shows what each one did.
-
-    $ echo 0.5s 1s 1.5s 2s 2.5s 4s 4.5s 5s | out/oneswitch run boards/swahili.board
-    ninataka maji
-    8 presses, 5s of waiting
+There's a Swahili and an English board to start from in boards/, and
+[Writing a board](#writing-a-board) explains how to make your own. The last section says
+[what's proved and what's only tested](#whats-proved-checked-and-tested).
 
 ## Planning a sentence
+
+`plan BOARD SENTENCE` finds the easiest way to say a sentence.
 
     $ out/oneswitch plan boards/swahili.board sitaki
     0.8s     # group  Nafsi
@@ -28,50 +27,44 @@ input. `--trace` shows what each one did.
     # sitaki
     # 6 presses, 11.8s of waiting
 
-Each press is aimed at the middle of its highlight, plus the person's delay. A plan is itself a list
-of presses:
+Each line gives the time of a press, counted from the start, and what it selects. A button's line
+also has the page and the words that show after it. The last line is the *effort*, which is the
+number of presses and all the time up to the last one.
+
+Each press is aimed at the middle of its highlight, plus the time that the person takes to react.
+The plan is the easiest of all that are aimed in that way, unless its last line says that
+[the budget ran out](#when-the-budget-runs-out).
+
+| Option | What it does |
+|-|-|
+| `--least presses` | Finds the fewest presses. The default is the least waiting. |
+| `--max-presses 12`, `--max-waiting 45s` | Limits the person's effort, which has no limit by default. |
+| `--budget 50000` | Limits the computer's work. The default is 5000000 steps. |
+
+If the board can't say the sentence, `plan` tells you so.
+
+    $ out/oneswitch plan boards/english.board "thank you!"
+    oneswitch: this board can't say that: no button writes "!" (U+0021)
+
+## Running presses
+
+`run BOARD PRESSES` prints what some timed presses say. Presses are times from the start, such as
+`1.5s` or `1500ms`, in order. They come from a file, or from standard input if you name none.
+
+    $ echo 0.5s 1s 1.5s 2s 2.5s 4s 4.5s 5s | out/oneswitch run boards/swahili.board
+    ninataka maji
+    8 presses, 5s of waiting
+
+Add `--trace` to see what each press did. A plan is itself a list of presses, so you can run it:
 
     $ out/oneswitch plan boards/english.board "I am making tea." | out/oneswitch run boards/english.board
     I am making tea.
     14 presses, 35.6s of waiting
 
-| Option | What it does |
-|-|-|
-| `--least presses` | Finds the fewest presses. The default is the least waiting. |
-| `--max-presses 12`, `--max-waiting 45s` | Limits the person's effort. |
-| `--budget 5000000` | Limits the search's steps, of which trying a button is one. Very long texts or hundreds of endings use it up sooner. On the hardest boards that were tried, a search with this default took up to 5 seconds and 600 MB. A board with a remover may need two searches. |
-
-The plan is the easiest of all that are aimed in that way, unless its last line says that the budget
-ran out. That mostly happens on boards with a *remover*, which is a button with an ending that's
-swapped for `""`. There, a search that gives up is followed by a second one, in which the removers
-keep their places but are never pressed, and the easier plan is shown. The second search has the
-whole budget again, so the limit on such a board is twice the budget's work. The plan's last line
-still says that the budget ran out, since a way that presses a remover may be easier. For the same
-reason, one remover can still hide a way that needs another.
-
-A sentence with a character, other than a space, that no button writes is refused whatever the
-budget. A button writes only the text that its word action adds, which may be its label.
-
-    $ out/oneswitch plan boards/english.board "thank you!"
-    oneswitch: this board can't say that: no button writes "!" (U+0021)
-
-| Exit code | Meaning |
-|-|-|
-| 1 | The board can't say the sentence, or not within the limits on effort by presses aimed in that way. |
-| 2 | There's a mistake in the board, the presses or the command line. |
-| 3 | The budget ran out with no way found. There may still be one. |
-| 4 | The output couldn't be written. |
-
 ## Surveying a day's talk
 
 `survey BOARD LIST` plans every sentence in a list, which is a file, or `-` for standard input. The
-list has a sentence on each line, which may begin with how often it's said, from 1 to 1000000. Blank
-lines and those that begin with `#` are skipped, and a repeated sentence's counts add up.
-
-A count is a digit, any more digits and commas, any spaces or tabs, `x` or `X`, and then a space,
-a tab or the line's end. So `20x ndiyo` and `1,000 X ndiyo` have counts, and `4x4 gari` is a
-sentence. Commas must mark thousands, or the line is a mistake. Byte-order marks at the very start
-of a line are dropped, so saved lists can be joined.
+list has a sentence on each line, which may begin with how often it's said.
 
     $ printf '10 x ninataka maji\n20 x ndiyo\n5 x ninataka x\n' > day.txt
     $ out/oneswitch survey boards/swahili.board day.txt
@@ -82,29 +75,54 @@ of a line are dropped, so saved lists can be joined.
 
 A line gives the effort of saying its sentence once, and the total weighs each by its count. The
 options of `plan` apply to each sentence by itself, so a survey takes as long as all of its plans.
-`(may be easier)` marks a plan whose search ran out of budget, and a total that includes one.
+If it's slow, see [When the budget runs out](#when-the-budget-runs-out).
 
-The exit code is 1 if the board refuses any sentence, or else 3 if the budget ran out on one with no
-way found. The whole report is printed either way. A mistake in the list exits with 2.
+### Writing a list
 
-`--against OLD` adds each sentence's result on an earlier board, and a verdict.
+Blank lines and those that begin with `#` are skipped, and a repeated sentence's counts add up.
+
+A count is from 1 to 1000000. It's written as a digit, any more digits and commas, any spaces or
+tabs, `x` or `X`, and then a space, a tab or the line's end. So `20x ndiyo` and `1,000 X ndiyo` have
+counts, and anything else, such as `4x4 gari`, is all sentence. Commas must mark thousands, or the
+line is a mistake. Byte-order marks at the very start of a line are dropped, so saved lists can be
+joined.
+
+### Comparing two boards
+
+`--against OLD` adds each sentence's result on an earlier board, and a verdict. This earlier board
+has no button for `ndiyo`, so the word had to be spelled.
+
+    $ sed 's/"ndiyo"/"sawa"/' boards/swahili.board > old.board
+    $ out/oneswitch survey boards/swahili.board day.txt --against old.board
+    10 x ninataka maji: 8 presses, 7.4s of waiting; before: 8 presses, 7.4s of waiting; same
+    20 x ndiyo: 2 presses, 3.6s of waiting; before: 11 presses, 29.8s of waiting; easier
+    5 x ninataka x: can't be said; before: can't be said; neither
+    Total for 30 of 35: 120 presses, 146s of waiting
+    Compared on 30: 120 presses, 146s of waiting; before: 300 presses, 670s of waiting
 
 | Verdict | Meaning |
 |-|-|
-| `unsure` | Either search ran out of budget, even if it has a plan. |
-| `easier`, `harder`, `same` | By the `--least` measure, with the other breaking ties. |
+| `easier`, `harder`, `same` | Both boards have a plan. They're compared by the `--least` measure, and the other breaks ties. |
 | `gained`, `lost`, `neither` | Only this board has a plan, only the earlier one has, or neither has. |
+| `unsure` | The budget ran out on either board. That's the verdict even if that board has a plan, or the other refuses the sentence. |
 
-After the total, a line that begins `Compared on` weighs only the easier, harder and same sentences,
-on both boards. A lost sentence is on neither side of that line, so look for `lost` too.
+The `Compared on` line weighs only the easier, harder and same sentences, on both boards. A lost
+sentence is on neither side of that line, so look for `lost` too.
+
+### Seeing where the effort goes
 
 `--buttons` ends the report with a line for each button except undo, with the most waiting first. A
 button's effort includes selecting its groups, and any wait for a page to close before it. The lines
-add up to the total.
+add up to the total. Here are the first three:
 
+    $ out/oneswitch survey boards/swahili.board day.txt --buttons | grep ' > ' | head -3
     mwanzo > Haraka > ndiyo: 20 uses, 40 presses, 72s of waiting
+    mwanzo > Vitu: 10 uses, 10 presses, 18s of waiting
+    mwanzo > Nafsi > ni: 10 uses, 20 presses, 16s of waiting
 
 ## Writing a board
+
+A board begins with its timing, and then lists its pages. `#` starts a comment.
 
     scan 1s        # how long each choice is highlighted
     delay 300ms    # how long the person takes to press (0s if it's left out)
@@ -129,7 +147,8 @@ add up to the total.
 
 The highlight goes round a page's choices in order. Selecting a group starts a scan of its choices,
 which may be groups too. After a button, or a group's last round, scanning starts again at the top
-of the page. A press selects what was highlighted one `delay` earlier.
+of the page. A press selects what was highlighted one `delay` earlier. If it comes less than one
+`delay` after the start or the last selection, it selects nothing, but still counts as effort.
 
 A button with no action adds its label as a word. Otherwise it has `undo` alone, or a word action, a
 page action, or one of each in that order. `stay` alone would do nothing, so it's a mistake in the
@@ -164,9 +183,59 @@ Closing isn't a press and has no line in a trace, but its time counts as waiting
 page to close when that's the easiest way. Only temporary pages close, and any other is scanned for
 as long as it takes.
 
+## When the budget runs out
+
+A search gives up when it has used its `--budget` of steps, of which trying a button is one. Very
+long texts or hundreds of endings use the budget up sooner. If the search had found a way by then,
+the plan is *marked*: its last line says that there may be an easier way. A survey puts
+`(may be easier)` after a marked plan, and after a total that includes one.
+
+That mostly happens on a board with a *remover*, which is a button with an ending that's swapped for
+`""`, such as one that rubs out a letter. There, a search that gives up is followed by a second one,
+in which the removers keep their places but are never pressed, and the easier plan is shown. It's
+still marked, since a way that presses a remover may be easier. The second search leaves out all of
+the removers, so one remover can still hide a way that needs another.
+
+**A smaller `--budget` makes a survey quick on a board with a remover,** though its plans may be
+harder. On the English board with a rub-out button, one helper's 200 sentences took 29 seconds by
+default, and under one second with `--budget 50000`, with the same efforts. This example adds a
+button that rubs out three letters to the end of the English board:
+
+    $ sed '$s/}/button "Rub" ending "a" to "" or "e" to "" or "t" to "" }/' boards/english.board > rub.board
+    $ echo '3 x I went to the doctor' | out/oneswitch survey rub.board - --budget 50000
+    3 x I went to the doctor: 16 presses, 46s of waiting (may be easier)
+    Total for 3 of 3: 48 presses, 138s of waiting (may be easier)
+
+On the hardest boards that were tried, a search with the default budget took up to 5 seconds and
+600 MB. The second search has the whole budget again, so a board with a remover may take twice the
+work.
+
+A sentence with a character, other than a space, that no button writes is refused whatever the
+budget. A button writes only the text that its word action adds, which may be its label.
+
+## Exit codes
+
+| Exit code | Meaning |
+|-|-|
+| 0 | The command did what was asked, though a plan may be marked. |
+| 1 | The board can't say the sentence, or not within the limits on effort by presses at the middle of each highlight. |
+| 2 | There's a mistake in the board, the presses, the list or the command line. |
+| 3 | The budget ran out with no way found. There may still be one. |
+| 4 | The output couldn't be written. |
+
+A survey exits with 1 if the board refuses any sentence, or else with 3 if the budget ran out on one
+with no way found. It prints the whole report either way.
+
 ## What's proved, checked and tested
 
-**Proved,** for any board. The proofs begin once the board, the presses, the list and the options
+What's *proved* is shown by `stet prove` to hold for every input. What's *checked* is looked at by
+the program each time that it runs. What's *only tested* has been tried on many inputs, by
+`stet test --scripts`. In short, it's proved that presses, undo and pages behave as described above,
+and every plan is checked by replaying it. That a plan is the easiest is only tested.
+
+### Proved
+
+These hold for any board. The proofs begin once the board, the presses, the list and the options
 have been read, and end before the answer is printed. They don't rule out a crash or a long wait.
 - **Scanning.** A press selects the choice that was highlighted one delay earlier, in the group or
   on the page that was being scanned then. Scanning then starts again, in the selected group or at
@@ -211,26 +280,31 @@ have been read, and end before the answer is printed. They don't rule out a cras
 It isn't proved that a plan is the easiest, or that a sentence that's refused for any other reason
 really can't be said. Both are only tested, and a survey's totals and verdicts rely on them.
 
-**Checked on every call:** before a plan is printed or used in a survey, its text is read back and
-replayed. It has to say exactly the sentence, with no more presses or waiting than the options
-allow. It's proved that no plan skips this check. If one failed it, the program would crash rather
-than show it. `--buttons` also checks that each plan ends with a button, and presses only those that
-it lists. Given that, it's proved that the buttons' presses and waiting add up to the total.
+### Checked on every call
 
-**Only tested:**
-- Reading boards, times, lists and the command line, the printed text, and the program's exit codes.
-  That includes a survey's "(may be easier)" marks, and which board it shows as the earlier one.
-  Generated boards are read and written back, and are planned and run through the command line.
-- Which button a survey charges for each press, and the order of the buttons. Whole surveys of
-  generated boards are compared with adding up what `plan` prints for each sentence.
-- The search as a whole. It's compared with every run of up to five presses on small boards. It's
-  also compared with runs of up to twelve (fewer where the board branches a lot) on generated boards
-  with nested groups and text that isn't ASCII, with limits, and with budgets that cut it short.
-  Both kinds of board are tried with and without `linger`. Against presses at any times, a plan has
-  to wait no more than half a step longer for each. On small budgets, boards with removers are
-  compared with the same boards with undo buttons in those places.
-- Whole replays, which are compared with a millisecond-by-millisecond film of the screen.
-- Size: test/run.sh tries a million presses, a 120 KB sentence, a 10,000-word board and a list of a
-  million lines.
-- That the budget bounds the search's time. test/budget.sh tries boards with many endings, long
-  texts and many choices.
+Before a plan is printed or used in a survey, its text is read back and replayed. It has to say
+exactly the sentence, with no more presses or waiting than the options allow. It's proved that no
+plan skips this check. If one failed it, the program would crash rather than show it. `--buttons`
+also checks that each plan ends with a button, and presses only those that it lists. Given that,
+it's proved that the buttons' presses and waiting add up to the total.
+
+### Only tested
+
+- **Input and output.** Tests cover reading boards, times, lists and the command line, the printed
+  text, and the exit codes. That includes a survey's "(may be easier)" marks, and which board it
+  shows as the earlier one. Generated boards are read and written back, and are planned and run
+  through the command line.
+- **Buttons in a survey.** Tests cover which button is charged for each press, and the order of the
+  buttons. Whole surveys of generated boards are compared with adding up what `plan` prints for each
+  sentence.
+- **The search as a whole.** It's compared with every run of up to five presses on small boards.
+  It's also compared with runs of up to twelve (fewer where the board branches a lot) on generated
+  boards with nested groups and text that isn't ASCII, with limits, and with budgets that cut it
+  short. Both kinds of board are tried with and without `linger`. Against presses at any times, a
+  plan has to wait no more than half a step longer for each. On small budgets, boards with removers
+  are compared with the same boards with undo buttons in those places.
+- **Whole replays.** They're compared with a millisecond-by-millisecond film of the screen.
+- **Size.** test/run.sh tries a million presses, a 120 KB sentence, a 10,000-word board and a list
+  of a million lines.
+- **Time.** test/budget.sh checks that the budget bounds the search's time, on boards with many
+  endings, long texts and many choices.
