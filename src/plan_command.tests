@@ -4,7 +4,7 @@ import ./main {
   Position, SearchBudget, Walk, limit_on, printed, refusal, speech_after, with_boards,
 }
 import ./request { Measure }
-import ./sample_boards { english, lingering_pages, thanks }
+import ./sample_boards { detour, english, lingering_pages, negatives, thanks }
 import ./sketches { Sketch }
 
 const over_limits =
@@ -29,6 +29,22 @@ test "a plan lists each press, and then the speech and its effort" with scenario
       `# sitaki`,
       `# 6 presses, 11.8s of waiting`,
     ]
+  })
+}
+
+test "a plan may go through a group in a group, and an ending" with scenarios {
+  with_boards(() => {
+    write_file("a.board", negatives)
+    expect run_command("plan a.board 'sitaki chai'") == printed(0, [
+      `0.7s     # group  Nafsi`,
+      `2.4s     # group  Hapana`,
+      `3.1s     # button si           page vitenzi    "si"`,
+      `4.8s     # button taka         page mwanzo     "sitaka"`,
+      `7.5s     # button -i           page mwanzo     "sitaki"`,
+      `9.2s     # button chai         page mwanzo     "sitaki chai"`,
+      `# sitaki chai`,
+      `# 6 presses, 9.2s of waiting`,
+    ])
   })
 }
 
@@ -58,6 +74,24 @@ test "a plan may wait for a page to close" with scenarios {
       `# unyes`,
       `# 2 presses, 7s of waiting`,
     ])
+  })
+}
+
+test "waiting for a page to close saves a press, if the limits allow it" with scenarios {
+  with_boards(() => {
+    pages = `page home { button "un-" prefix "un" open things  button "happy" }`
+      + ` page things { button "tea" word stay  button "Back" close }`
+
+    write_file("a.board", "scan 2s linger 1 {pages}")
+    expect run_command("plan a.board unhappy --least presses") == printed(0, [
+      `1s       # button un-          page things     "un"`,
+      `8s       # button happy        page home       "unhappy"`,
+      `# unhappy`,
+      `# 2 presses, 8s of waiting`,
+    ])
+
+    expect run_command("plan a.board unhappy --max-presses 2 --max-waiting 7999ms")
+      == refusal(1, over_limits + ` (the search got as far as "un")`)
   })
 }
 
@@ -115,6 +149,23 @@ test "a limit on waiting is in whole milliseconds, like any other time" with sce
       expect run_command("plan swahili ndiyo --max-waiting {limit}")
         == refusal(2, "--max-waiting: has to be whole milliseconds, from 0s up (see --help)")
     }
+  })
+}
+
+test "the second search's plan is marked, and it has only the same budget again" with scenarios {
+  with_boards(() => {
+    write_file("a.board", detour)
+    expect run_command("plan a.board 'x x' --budget 6") == printed(0, [
+      `5s       # button x            page p          "x"`,
+      `10s      # button x            page p          "x x"`,
+      `# x x`,
+      `# 2 presses, 10s of waiting`,
+      `# The budget ran out, so there may be an easier way.`,
+    ])
+
+    spent = run_command("plan a.board 'x x' --budget 5")
+    expect spent.exit_code == 3 and spent.stdout.is_empty()
+    expect spent.stderr.ends_with("but a larger --budget may find a way\n")
   })
 }
 

@@ -1,7 +1,7 @@
 // The run command, from its command line to what it prints.
 import server/scenarios { CommandResult, run_command, write_file }
 import ./main { printed, refusal, with_boards }
-import ./sample_boards { broken, lingering_pages }
+import ./sample_boards { broken, lingering_pages, negatives }
 
 // Runs presses on the lingering pages, as the file a.board.
 fn lingered(settings: Str, presses: Str, options: Str = "") -> CommandResult {
@@ -30,6 +30,45 @@ test "a trace shows each press, and how undo restores the words and the page" wi
       `ni`,
       `5 presses, 6s of waiting (1 too soon)`,
     ]
+  })
+}
+
+test "undo takes back an ending, a word and a prefix, past a press that was too soon"
+    with scenarios {
+  with_boards(() => {
+    write_file("a.board", negatives)
+    presses = "0.7s 1.4s 1.5s 3.1s 5.8s 9.5s 13.2s 15.9s\n"
+    expect run_command("run a.board --trace", input: presses) == printed(0, [
+      `0.7s     # group  Nafsi`,
+      `1.4s     # button ni           page vitenzi    "ni"`,
+      `1.5s     # too soon`,
+      `3.1s     # button taka         page mwanzo     "nitaka"`,
+      `5.8s     # button -i           page mwanzo     "nitaki"`,
+      `9.5s     # button Tendua       page mwanzo     "nitaka"`,
+      `13.2s    # button Tendua       page vitenzi    "ni"`,
+      `15.9s    # button Tendua       page mwanzo     ""`,
+      "",
+      `8 presses, 15.9s of waiting (1 too soon)`,
+    ])
+  })
+}
+
+test "a board and its presses may have a byte-order mark, and any line ends" with scenarios {
+  with_boards(() => {
+    lines = [
+      "\u{feff}scan 1s # speed",
+      `page p {`,
+      `  button "s" suffix`,
+      `  button "one" ending "s" to ""`,
+      `  button "cup" prefix`,
+      `  button "-y" ending "ie" to "y"`,
+      "}\r",
+    ]
+
+    write_file("a.board", lines.join("\r"))
+    write_file("presses.txt", "\u{feff}0.5s 2s # s stays\r4.5s 8s\r\n10.5s 11s 12500ms\n")
+    expect run_command("run a.board presses.txt")
+      == printed(0, ["s cupcup", "7 presses, 12.5s of waiting"])
   })
 }
 
@@ -63,6 +102,14 @@ test "a button whose only action is stay is a mistake, which suggests word stay"
 
     expect run_command("run a.board", input: "0.5s 1s\n")
       == refusal(2, "a.board:4:10: stay alone does nothing; to say the label, write word stay")
+  })
+}
+
+test "a second page action is a mistake, at that action" with scenarios {
+  with_boards(() => {
+    write_file("a.board", "scan 1s\npage home \{\n  button \"tea\" word stay close\n}\n")
+    rule = "a button has undo alone, or one word action and then one page action"
+    expect run_command("run a.board", input: "0.5s\n") == refusal(2, "a.board:3:26: {rule}")
   })
 }
 

@@ -11,6 +11,22 @@ pub const detour =
 pub const thanks = `scan 1s page home { button "thank you" button "tea" button "-s" suffix "s"`
   + ` button "one!" ending "s" to "" }`
 
+// It has a group in a group, and undo on a temporary page.
+pub const negatives = """
+  scan 1s
+  delay 200ms
+  page mwanzo \{
+    group "Nafsi" \{
+      button "ni" prefix open vitenzi
+      group "Hapana" \{ button "si" prefix open vitenzi  button "hatu" prefix open vitenzi }
+    }
+    button "chai"
+    button "-i" ending "a" to "i"
+    button "Tendua" undo
+  }
+  page vitenzi \{ button "na" prefix stay  button "taka"  button "Tendua" undo }
+  """
+
 // It names a page that isn't there, at line 2, column 24.
 pub const broken = "scan 1s\npage a \{ button \"b\" go c }"
 
