@@ -13,7 +13,7 @@
    press at the middle of each highlight.
 6. If the same options find a way when the removers keep their places but none is pressed, I get a
    plan that's at least as easy. One remover may still hide a way that needs another. A *remover* is
-   a button with any ending that's swapped for `""`, even `""` itself, whatever its other endings do.
+   a button that swaps any ending, even `""`, for `""`, whatever its other endings do.
 7. The effort that's reported is the effort that the presses take. In a survey, a sentence's effort
    is what `plan` gives it alone, and the buttons' presses and waiting add up exactly to the total.
 8. A board never looks better in a comparison because it lost a sentence, or because a search gave

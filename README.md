@@ -230,8 +230,8 @@ with no way found. It prints the whole report either way.
 
 What's *proved* is shown by `stet prove` to hold for every input. What's *checked* is looked at by
 the program each time that it runs. What's *only tested* has been tried on many inputs, by
-`stet test --scripts`. In short, it's proved that presses, undo and pages behave as described above,
-and every plan is checked by replaying it. That a plan is the easiest is only tested.
+`stet test --scripts`. In short, what a press selects, undo and the page actions are proved, and
+every plan is checked by replaying it. That a plan is the easiest is only tested.
 
 ### Proved
 
